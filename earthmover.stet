@@ -1,0 +1,3 @@
+// The earth mover's distance between histograms: the least work that reshapes one into another.
+
+pub module
