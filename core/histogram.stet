@@ -1,0 +1,38 @@
+// Whole-number masses on bins of any type.
+
+pub type Mass = Int where it >= 1
+
+// Only the bins that hold something are kept, so empty ones cost no time in a comparison.
+pub type Histogram<Bin: Owned + Copy> {
+  pub readonly bins: List<Bin>,
+  pub readonly masses: List<Mass>,
+  pub readonly total: Int,
+} where bins.size == masses.size and total >= 0
+  claim @total == @masses.sum()
+
+pub type HistogramError = negative_mass(Size) | total_too_large
+
+HistogramError is Shown {
+  fn text(self) -> Text {
+    match self {
+      :negative_mass(index) => "the mass at index {index} is negative"
+      :total_too_large => "the masses add up to more than {Int.max_value()}"
+    }
+  }
+}
+
+// Makes a histogram from pairs of a bin and its mass, in any order. A bin that's listed twice holds
+// both masses.
+pub fn Histogram.of(pairs: [(Bin, Int)]) -> Histogram<Bin> fails HistogramError {
+  claim fails == (pairs.any(pair => pair.1 < 0) or pairs.sum(pair => pair.1) > Int.max_value())
+  claim if succeeds {
+    identical(result.bins, pairs.filter(pair => pair.1 > 0).map(pair => pair.0))
+      and result.masses == pairs.filter(pair => pair.1 > 0).map(pair => pair.1)
+  }
+
+  if pairs.find_where(pair => pair.1 < 0) is some(index) { fail :negative_mass(index) }
+
+  filled = pairs.filter(pair => pair.1 > 0)
+  total = Int.of(filled.sum(pair => i128(pair.1))) else fail :total_too_large
+  Histogram { bins: filled.map(pair => pair.0), masses: filled.map(pair => Mass(pair.1)), total }
+}
