@@ -1,0 +1,81 @@
+// A transport problem, and what it means to solve one. Bins are known here only by their indexes:
+// a source is a bin that mass leaves, and a target is one where it arrives.
+
+import ./histogram { Mass }
+
+pub data Move<Bin> { from: Bin, to: Bin, mass: Mass }
+
+// Moving a unit from source `from` to target `to` costs `costs[from][to]`.
+pub data Problem { supply: List<Mass>, demand: List<Mass>, required: Int, costs: List<List<u64>> }
+  where required >= 0, costs.size == supply.size, costs.all(row => row.size == demand.size)
+
+pub inline fn Problem.cost(self, from: Size, to: Size) -> u64 {
+  require from < @supply.size, to < @demand.size
+  claim result == @unit_cost(from, to)
+
+  @costs[from][to]
+}
+
+// Returns what the moves cost, or none if they break a rule.
+pub fn Problem.checked_work(self, moves: [Move<Size>]) -> i128? {
+  claim (result is not none) == @allows(moves)
+  claim if result is some(work) { work == @work(moves) }
+
+  var taken = List.filled(@supply.size, 0), brought = List.filled(@demand.size, 0)
+  var moved = 0, work: i128 = 0
+  for at, move in moves {
+    invariant taken.size == @supply.size and brought.size == @demand.size
+    invariant every from in 0..taken.size {
+      taken[from] == taken_from(moves[..at], from) and 0 <= taken[from] <= @supply[from]
+    }
+
+    invariant every to in 0..brought.size {
+      brought[to] == brought_to(moves[..at], to) and 0 <= brought[to] <= @demand[to]
+    }
+
+    invariant moved == moves[..at].sum(done => done.mass) and 0 <= moved <= @required
+    invariant @has_bins_of(moves[..at]) and work == @work(moves[..at])
+
+    if move.from >= taken.size or move.to >= brought.size { return none }
+    if move.mass > @supply[move.from] - taken[move.from] { return none }
+    if move.mass > @demand[move.to] - brought[move.to] { return none }
+    if move.mass > @required - moved { return none }
+    taken[move.from] += move.mass
+    brought[move.to] += move.mass
+    moved += move.mass
+    work += i128(move.mass) * @cost(move.from, move.to)
+  }
+
+  if moved == @required { work } else { none }
+}
+
+// The moves carry exactly the required mass, and no bin gives or gets more than its own.
+pub spec fn Problem.allows(self, moves: [Move<Size>]) -> Bool {
+  @has_bins_of(moves)
+    and moves.sum(move => move.mass) == @required
+    and (every from in 0..@supply.size { taken_from(moves, from) <= @supply[from] })
+    and (every to in 0..@demand.size { brought_to(moves, to) <= @demand[to] })
+}
+
+pub spec fn Problem.has_bins_of(self, moves: [Move<Size>]) -> Bool {
+  every move in moves { move.from < @supply.size and move.to < @demand.size }
+}
+
+pub spec fn taken_from(moves: [Move<Size>], from: Int) -> Int {
+  moves.sum(move => if move.from == from { move.mass } else { 0 })
+}
+
+pub spec fn brought_to(moves: [Move<Size>], to: Int) -> Int {
+  moves.sum(move => if move.to == to { move.mass } else { 0 })
+}
+
+pub spec fn Problem.work(self, moves: [Move<Size>]) -> Int {
+  moves.sum(move => move.mass * @unit_cost(move.from, move.to))
+}
+
+pub spec fn Problem.unit_cost(self, from: Int, to: Int) -> Int {
+  claim result >= 0
+
+  if not (0 <= from < @supply.size and 0 <= to < @demand.size) { return 0 }
+  @costs[from][to]
+}
