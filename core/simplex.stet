@@ -1,0 +1,58 @@
+// The network simplex method, which solves a transport problem with any costs.
+
+import ./heights { Heights }
+import ./problem { Move, Problem }
+import ./tree { Tree }
+
+// A move that isn't in the tree, and what each unit would save by taking it.
+type Shortcut { from: Size, to: Size, saving: i128 }
+
+// Where the search for a shortcut has got to, in the table of all sources and targets.
+type Scan { rows: Size, columns: Size, block_size: Size, row: Size = 0, column: Size = 0 }
+
+// Returns the cheapest moves, and heights that show it.
+pub fn propose(problem: Problem) -> (List<Move<Size>>, Heights) {
+  (supply, demand) = (problem.supply, problem.demand)
+  var tree = Tree.new(supply, demand)
+  var scan = Scan.new(supply.size, demand.size)
+  while scan.next_shortcut(problem, tree.heights) is some(shortcut) {
+    tree.pivot(shortcut.from, supply.size + shortcut.to, shortcut.saving)
+  }
+
+  var moves = List<Move<Size>>()
+  for node in 0..supply.size + demand.size {
+    (from, target, mass) = tree.edge(node) else continue
+    moves.push(Move { from, to: target - supply.size, mass })
+  }
+
+  heights = Heights {
+    from: tree.heights[..problem.supply.size],
+    to: tree.heights[supply.size..supply.size + problem.demand.size],
+  }
+
+  (moves, heights)
+}
+
+fn Scan.new(rows: Size, columns: Size) -> Scan {
+  Scan { rows, columns, block_size: (rows * columns).isqrt() }
+}
+
+// Returns the best shortcut in the next block that has one, or none if no block does. Looking a
+// block at a time takes more pivots than finding the best of all would, but far less time.
+fn Scan.next_shortcut(edit self, problem: Problem, heights: [i128]) -> Shortcut? {
+  target_heights = heights[@rows..@rows + @columns]
+  var best = Shortcut { from: 0, to: 0, saving: 0 }, seen = 0
+  while seen < @rows * @columns and (best.saving == 0 or seen < @block_size) {
+    (from, end) = (@row, min(@column + @block_size, @columns))
+    height = heights[from]
+    for to in @column..end {
+      saving = height - target_heights[to] - problem.cost(from, to)
+      if saving > best.saving { best = Shortcut { from, to, saving } }
+    }
+
+    seen += end - @column
+    (@row, @column) = if end < @columns { (from, end) } else { ((from + 1) % @rows, 0) }
+  }
+
+  if best.saving > 0 { best } else { none }
+}
