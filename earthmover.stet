@@ -2,14 +2,40 @@
 
 pub module
 
+import ./core/comparison { problem_of }
 import ./core/histogram
-
-pub type Mass = histogram.Mass
+import ./core/problem
+import ./core/solver { solve }
 
 pub type Histogram<Bin: Owned + Copy> = histogram.Histogram<Bin>
 pub type HistogramError = histogram.HistogramError
+pub type Mass = histogram.Mass
+pub type Ground<Bin> = comparison.Ground<Bin>
+pub type CompareError = comparison.CompareError
+pub type Move<Bin> = problem.Move<Bin>
+pub type Plan<Bin> = solver.Plan<Bin>
 
 // Makes a histogram whose bins are 0, 1, 2 and so on.
 pub fn from_counts(counts: [Int]) -> Histogram<Int> fails HistogramError {
   Histogram.of(List.filled_by(counts.size, bin => (Int(bin), counts[bin])))
+}
+
+// Returns the cheapest way to move `from` into the shape of `to`, and its cost.
+pub fn plan<Bin: Owned + Copy>(
+  from: Histogram<Bin>,
+  to: Histogram<Bin>,
+  ground: Ground<Bin>,
+) -> Plan<Bin> fails CompareError {
+  with_bins(solve(problem_of(from, to, ground)), from.bins, to.bins)
+}
+
+// Replaces the indexes in a plan with the bins that they stand for.
+fn with_bins<Bin: Owned + Copy>(indexed: Plan<Size>, sources: [Bin], targets: [Bin]) -> Plan<Bin> {
+  moves = indexed.moves.map(move => Move {
+    from: sources[move.from],
+    to: targets[move.to],
+    mass: move.mass,
+  })
+
+  Plan { distance: indexed.distance, moves }
 }

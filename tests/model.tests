@@ -1,0 +1,72 @@
+// The spec's rules, written out as plainly as possible. Nothing here calls the package's code.
+
+import earthmover { Move, Plan }
+
+// A bin and its mass. The ranges are small so that bins repeat, masses are empty and costs tie.
+pub type SmallBin = Int where -4 <= it <= 7
+pub type SmallMass = Int where 0 <= it <= 3
+pub type SmallPiles = List<(SmallBin, SmallMass)> where it.size <= 4
+
+pub fn widened(piles: SmallPiles) -> List<(Int, Int)> {
+  piles.map(((bin, mass)) => (Int(bin), Int(mass)))
+}
+
+pub fn total(piles: [(Int, Int)]) -> Int { piles.sum(pile => pile.1) }
+
+// Adds whatever mass `piles` lacks to match `other`, at the given bin.
+pub fn topped_up(piles: [(Int, Int)], other: [(Int, Int)], bin: Int) -> List<(Int, Int)> {
+  piles + [(bin, max(total(other) - total(piles), 0))]
+}
+
+// A cost with no pattern. It isn't symmetric, and staying put needn't be free.
+pub fn erratic_cost(from: Int, to: Int, salt: u8) -> Int {
+  (from * from * 7 + from * to * (Int(salt) + 3) + to * 13 + salt).floor_mod(11)
+}
+
+// Tries every way to move `required` units, one unit at a time.
+pub fn least_work(
+  from: [(Int, Int)],
+  to: [(Int, Int)],
+  required: Int,
+  cost: fn(Int, Int) -> Int,
+) -> i128 {
+  // The least work so far, by the mass that each target has received.
+  var best = Map.of_pairs([(List.filled(to.size, 0), i128(0))])
+  for (source, mass) in from {
+    for _ in 0..mass {
+      var next = copy best  // The unit may stay behind.
+      for received, work in best {
+        for at, (target, room) in to {
+          if received[at] == room { continue }
+          var more = copy received
+          more[at] += 1
+          more_work = work + cost(source, target)
+          next[more] = min(next.get(more) else more_work, more_work)
+        }
+      }
+
+      best = next
+    }
+  }
+
+  works = best.filter_map((received, work) => if received.sum() == required { work } else { none })
+  works.min() else panic("there isn't that much mass")
+}
+
+// Checks the first three rules in NOTES.md.
+pub fn is_honest(
+  plan: Plan<Int>,
+  from: [(Int, Int)],
+  to: [(Int, Int)],
+  required: Int,
+  cost: fn(Int, Int) -> Int,
+) -> Bool {
+  taken = plan.moves.map(move => (move.from, Int(move.mass)))
+  brought = plan.moves.map(move => (move.to, Int(move.mass)))
+  total(taken) == required
+    and taken.all(((bin, _)) => mass_at(taken, bin) <= mass_at(from, bin))
+    and brought.all(((bin, _)) => mass_at(brought, bin) <= mass_at(to, bin))
+    and plan.distance == plan.moves.sum(move => i128(move.mass) * cost(move.from, move.to))
+}
+
+fn mass_at(piles: [(Int, Int)], bin: Int) -> Int { total(piles.filter(pile => pile.0 == bin)) }

@@ -1,0 +1,54 @@
+import earthmover { Histogram, Move, from_counts, plan }
+import ./model {
+  SmallBin, SmallPiles, erratic_cost, is_honest, least_work, topped_up, total, widened,
+}
+
+fn squared_gap(from: Int, to: Int) -> Int { (from - to) * (from - to) }
+fn signed_gap(from: Int, to: Int) -> Int { to - from }
+fn length_gap(from: Text, to: Text) -> Int { (from.size - to.size).abs() }
+
+test "a count's position is its bin" {
+  counts = from_counts([0, 4, 0, 1])
+  expect counts.bins == [1, 3] and counts.masses == [4, 1]
+}
+
+test "a small shift costs less than a large one" {
+  start = from_counts([5, 0, 0, 0])
+  expect plan(start, from_counts([0, 5, 0, 0]), :custom(squared_gap)).distance == 5
+  expect plan(start, from_counts([0, 0, 0, 5]), :custom(squared_gap)).distance == 45
+}
+
+test "moves name the caller's own bins" {
+  from = Histogram<Text>.of([("fig", 1), ("kiwi", 0), ("banana", 2)])
+  to = Histogram<Text>.of([("apricot", 1), ("pear", 2)])
+  expect plan(from, to, :custom(length_gap)).moves == [
+    Move { from: "fig", to: "pear", mass: 1 },
+    Move { from: "banana", to: "apricot", mass: 1 },
+    Move { from: "banana", to: "pear", mass: 1 },
+  ]
+}
+
+test "unequal totals are refused" {
+  expect plan(from_counts([2]), from_counts([3]), :custom(squared_gap)) fails :unequal_totals(2, 3)
+}
+
+test "a negative cost is refused, unless one of its bins is empty" {
+  expect plan(from_counts([1, 1]), from_counts([1, 1]), :custom(signed_gap)) fails :negative_cost(
+    -1
+  )
+  expect plan(from_counts([2, 0]), from_counts([1, 1]), :custom(signed_gap)).distance == 1
+}
+
+test "a plan is honest and the cheapest, for any cost" (
+  a: SmallPiles,
+  b: SmallPiles,
+  spare: SmallBin,
+  salt: u8,
+) {
+  from = topped_up(widened(a), widened(b), spare)
+  to = topped_up(widened(b), widened(a), spare)
+  cost = erratic_cost(_, _, salt)
+  found = plan(Histogram.of(from), Histogram.of(to), :custom(cost))
+  expect is_honest(found, from, to, total(from), cost)
+  expect found.distance == least_work(from, to, total(from), cost)
+}
