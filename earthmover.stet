@@ -11,6 +11,7 @@ pub type Histogram<Bin: Owned + Copy> = histogram.Histogram<Bin>
 pub type HistogramError = histogram.HistogramError
 pub type Mass = histogram.Mass
 pub type Ground<Bin> = comparison.Ground<Bin>
+pub type Amount = comparison.Amount
 pub type CompareError = comparison.CompareError
 pub type Move<Bin> = problem.Move<Bin>
 pub type Plan<Bin> = solver.Plan<Bin>
@@ -25,8 +26,9 @@ pub fn plan<Bin: Owned + Copy>(
   from: Histogram<Bin>,
   to: Histogram<Bin>,
   ground: Ground<Bin>,
+  amount: Amount = :all,
 ) -> Plan<Bin> fails CompareError {
-  with_bins(solve(problem_of(from, to, ground)), from.bins, to.bins)
+  with_bins(solve(problem_of(from, to, ground, amount)), from.bins, to.bins)
 }
 
 // Replaces the indexes in a plan with the bins that they stand for.

@@ -6,12 +6,22 @@ import ./problem { Problem }
 // What it costs to move one unit of mass between two bins.
 pub type Ground<Bin> = custom(fn(Bin, Bin) -> Int)
 
-pub type CompareError = unequal_totals(Int, Int) | negative_cost(Int)
+// How much mass has to move. In a partial match, the plan chooses which units those are.
+pub type Amount =
+  | all      // Everything, so the two totals have to be equal.
+  | lighter  // All of whichever histogram has the smaller total.
+  | exactly(Int)
+
+pub type CompareError =
+  | unequal_totals(Int, Int)
+  | amount_out_of_range(Int, Int)
+  | negative_cost(Int)
 
 CompareError is Shown {
   fn text(self) -> Text {
     match self {
       :unequal_totals(from, to) => "the total masses differ: {from} and {to}"
+      :amount_out_of_range(amount, most) => "the amount {amount} isn't between 0 and {most}"
       :negative_cost(cost) => "a move has the negative cost {cost}"
     }
   }
@@ -21,13 +31,24 @@ pub fn problem_of<Bin: Owned + Copy>(
   from: Histogram<Bin>,
   to: Histogram<Bin>,
   ground: Ground<Bin>,
+  amount: Amount,
 ) -> Problem fails CompareError {
-  if from.total != to.total { fail :unequal_totals(from.total, to.total) }
+  required = required_mass(amount, from.total, to.total)
   costs = match ground {
     :custom(cost) => from.bins.map(source => to.bins.map(target => checked(cost(source, target))))
   }
 
-  Problem { supply: from.masses, demand: to.masses, required: from.total, costs }
+  Problem { supply: from.masses, demand: to.masses, required, costs }
+}
+
+fn required_mass(amount: Amount, from_total: Int, to_total: Int) -> Int fails CompareError {
+  most = min(from_total, to_total)
+  match amount {
+    :all if from_total != to_total => fail :unequal_totals(from_total, to_total)
+    :all | :lighter => most
+    :exactly(mass) if 0 <= mass <= most => mass
+    :exactly(mass) => fail :amount_out_of_range(mass, most)
+  }
 }
 
 fn checked(cost: Int) -> u64 fails CompareError { u64.of(cost) else fail :negative_cost(cost) }

@@ -1,6 +1,7 @@
 // The network simplex method, which solves a transport problem with any costs.
 
 import ./heights { Heights }
+import ./histogram { Mass }
 import ./problem { Move, Problem }
 import ./tree { Tree }
 
@@ -11,8 +12,12 @@ type Shortcut { from: Size, to: Size, saving: i128 }
 type Scan { rows: Size, columns: Size, block_size: Size, row: Size = 0, column: Size = 0 }
 
 // Returns the cheapest moves, and heights that show it.
+//
+// The method needs all of the mass to move. So in a partial match, an extra source fills the room
+// that the targets have left over, and an extra target takes the mass that stays behind.
 pub fn propose(problem: Problem) -> (List<Move<Size>>, Heights) {
-  (supply, demand) = (problem.supply, problem.demand)
+  supply = with_extra(problem.supply, problem.demand.sum() - problem.required)
+  demand = with_extra(problem.demand, problem.supply.sum() - problem.required)
   var tree = Tree.new(supply, demand)
   var scan = Scan.new(supply.size, demand.size)
   while scan.next_shortcut(problem, tree.heights) is some(shortcut) {
@@ -22,7 +27,10 @@ pub fn propose(problem: Problem) -> (List<Move<Size>>, Heights) {
   var moves = List<Move<Size>>()
   for node in 0..supply.size + demand.size {
     (from, target, mass) = tree.edge(node) else continue
-    moves.push(Move { from, to: target - supply.size, mass })
+    to = target - supply.size
+    if from < problem.supply.size and to < problem.demand.size {
+      moves.push(Move { from, to, mass })
+    }
   }
 
   heights = Heights {
@@ -31,6 +39,18 @@ pub fn propose(problem: Problem) -> (List<Move<Size>>, Heights) {
   }
 
   (moves, heights)
+}
+
+fn with_extra(masses: [Mass], extra: Int) -> List<Mass> {
+  if Mass.of(extra) is some(mass) { masses + [mass] } else { masses }
+}
+
+// Staying behind is free. Each unit that went from the extra source to the extra target would make
+// one more real unit move, so that has a cost, which is enough to keep it out of the cheapest plan.
+inline fn cost_with_extras(problem: Problem, from: Size, to: Size) -> u64 {
+  (is_real_source, is_real_target) = (from < problem.supply.size, to < problem.demand.size)
+  if is_real_source and is_real_target { return problem.cost(from, to) }
+  if is_real_source or is_real_target { 0 } else { 1 }
 }
 
 fn Scan.new(rows: Size, columns: Size) -> Scan {
@@ -46,7 +66,7 @@ fn Scan.next_shortcut(edit self, problem: Problem, heights: [i128]) -> Shortcut?
     (from, end) = (@row, min(@column + @block_size, @columns))
     height = heights[from]
     for to in @column..end {
-      saving = height - target_heights[to] - problem.cost(from, to)
+      saving = height - target_heights[to] - cost_with_extras(problem, from, to)
       if saving > best.saving { best = Shortcut { from, to, saving } }
     }
 

@@ -52,3 +52,38 @@ test "a plan is honest and the cheapest, for any cost" (
   expect is_honest(found, from, to, total(from), cost)
   expect found.distance == least_work(from, to, total(from), cost)
 }
+
+test "a light histogram is matched with the nearest part of a heavy one" {
+  (light, heavy) = (from_counts([0, 0, 2]), from_counts([9, 0, 1, 9]))
+  expect plan(light, heavy, :custom(squared_gap), :lighter).moves
+    == [Move { from: 2, to: 2, mass: 1 }, Move { from: 2, to: 3, mass: 1 }]
+  expect plan(heavy, light, :custom(squared_gap), :lighter).distance == 1
+  expect plan(from_counts([]), heavy, :custom(squared_gap), :lighter).moves == []
+}
+
+test "an exact amount leaves the outliers behind, and moves no more even where that's free" {
+  (from, to) = (from_counts([4, 0, 0, 1]), from_counts([4, 1]))
+  expect plan(from, to, :custom(squared_gap), :exactly(4)).distance == 0
+  expect plan(from, to, :custom(squared_gap), :exactly(3)).moves
+    == [Move { from: 0, to: 0, mass: 3 }]
+}
+
+test "an amount that's negative or isn't there is refused" {
+  (from, to) = (from_counts([2]), from_counts([3]))
+  expect plan(from, to, :custom(squared_gap), :exactly(3)) fails :amount_out_of_range(3, 2)
+  expect plan(from, to, :custom(squared_gap), :exactly(-1)) fails :amount_out_of_range(-1, 2)
+}
+
+test "a partial plan is honest and the cheapest, for every amount" (
+  a: SmallPiles,
+  b: SmallPiles,
+  salt: u8,
+) {
+  (from, to) = (widened(a), widened(b))
+  cost = erratic_cost(_, _, salt)
+  for required in 0..=min(total(from), total(to)) {
+    found = plan(Histogram.of(from), Histogram.of(to), :custom(cost), :exactly(required))
+    expect is_honest(found, from, to, required, cost)
+    expect found.distance == least_work(from, to, required, cost)
+  }
+}
