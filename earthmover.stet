@@ -21,6 +21,11 @@ pub fn from_counts(counts: [Int]) -> Histogram<Int> fails HistogramError {
   Histogram.of(List.filled_by(counts.size, bin => (Int(bin), counts[bin])))
 }
 
+// The ground for bins that are their own positions on a line.
+pub fn line() -> Ground<Int> { :line(own_position) }
+
+fn own_position(bin: Int) -> Int { bin }
+
 // Returns the cheapest way to move `from` into the shape of `to`, and its cost.
 pub fn plan<Bin: Owned + Copy>(
   from: Histogram<Bin>,

@@ -1,10 +1,13 @@
 // Turns two histograms and a caller's choices into a transport problem.
 
 import ./histogram { Histogram }
-import ./problem { Problem }
+import ./problem { Costs, Problem }
+import ./track { Track }
 
 // What it costs to move one unit of mass between two bins.
-pub type Ground<Bin> = custom(fn(Bin, Bin) -> Int)
+pub type Ground<Bin> =
+  | custom(fn(Bin, Bin) -> Int)  // Any cost from the first bin to the second, if it isn't negative.
+  | line(fn(Bin) -> Int)         // The distance between the bins' positions.
 
 // How much mass has to move. In a partial match, the plan chooses which units those are.
 pub type Amount =
@@ -34,8 +37,9 @@ pub fn problem_of<Bin: Owned + Copy>(
   amount: Amount,
 ) -> Problem fails CompareError {
   required = required_mass(amount, from.total, to.total)
-  costs = match ground {
-    :custom(cost) => from.bins.map(source => to.bins.map(target => checked(cost(source, target))))
+  costs: Costs = match ground {
+    :custom(cost) => :by_table(from.bins.map(a => to.bins.map(b => checked(cost(a, b)))))
+    :line(position) => :by_track(Track { from: from.bins.map(position), to: to.bins.map(position) })
   }
 
   Problem { supply: from.masses, demand: to.masses, required, costs }

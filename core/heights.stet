@@ -28,13 +28,15 @@ pub spec fn is_lower_bound(work: Int, problem: Problem) -> Bool {
 }
 
 pub fn Heights.check_fair(self, problem: Problem) -> Bool {
-  claim result == @is_fair(problem)
+  claim if result { @is_fair(problem) }
 
-  @from.size == problem.supply.size
-    and @to.size == problem.demand.size
-    and every from in 0..@from.size {
-      every to in 0..@to.size { @from[from] - @to[to] <= problem.cost(from, to) }
+  if @from.size != problem.supply.size or @to.size != problem.demand.size { return false }
+  match problem.costs {
+    :by_table(rows) => every from, row in rows {
+      every to, cost in row { @from[from] - @to[to] <= cost }
     }
+    :by_track(track) => track.check_drops(@from, @to)
+  }
 }
 
 // The least total drop of any plan, which takes from the lowest sources and fills the highest

@@ -1,6 +1,6 @@
 // Sources at 0 and 4 on a road, and targets at 5 and 9.
 fn road(required: Int) -> Problem {
-  Problem { supply: [1, 2], demand: [2, 1], required, costs: [[5, 9], [1, 5]] }
+  Problem { supply: [1, 2], demand: [2, 1], required, costs: :by_table([[5, 9], [1, 5]]) }
 }
 
 const downhill = Heights { from: [9, 5], to: [4, 0] }

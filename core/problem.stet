@@ -2,18 +2,35 @@
 // a source is a bin that mass leaves, and a target is one where it arrives.
 
 import ./histogram { Mass }
+import ./track { Track }
 
 pub data Move<Bin> { from: Bin, to: Bin, mass: Mass }
 
-// Moving a unit from source `from` to target `to` costs `costs[from][to]`.
-pub data Problem { supply: List<Mass>, demand: List<Mass>, required: Int, costs: List<List<u64>> }
-  where required >= 0, costs.size == supply.size, costs.all(row => row.size == demand.size)
+// The cost of moving one unit. A table has a row for each source, and a column for each target.
+pub type Costs = by_table(List<List<u64>>) | by_track(Track)
+
+pub data Problem { supply: List<Mass>, demand: List<Mass>, required: Int, costs: Costs }
+  where required >= 0, has_size(costs, supply.size, demand.size)
+
+fn has_size(costs: Costs, sources: Size, targets: Size) -> Bool {
+  match costs {
+    :by_table(rows) => rows.size == sources and rows.all(row => row.size == targets)
+    :by_track(track) => track.from.size == sources and track.to.size == targets
+  }
+}
+
+pub fn Problem.moves_everything(self) -> Bool {
+  @required == @supply.sum() and @required == @demand.sum()
+}
 
 pub inline fn Problem.cost(self, from: Size, to: Size) -> u64 {
   require from < @supply.size, to < @demand.size
   claim result == @unit_cost(from, to)
 
-  @costs[from][to]
+  match @costs {
+    :by_table(rows) => rows[from][to]
+    :by_track(track) => track.distance(track.from[from], track.to[to])
+  }
 }
 
 // Returns what the moves cost, or none if they break a rule.
@@ -77,5 +94,8 @@ pub spec fn Problem.unit_cost(self, from: Int, to: Int) -> Int {
   claim result >= 0
 
   if not (0 <= from < @supply.size and 0 <= to < @demand.size) { return 0 }
-  @costs[from][to]
+  match @costs {
+    :by_table(rows) => rows[from][to]
+    :by_track(track) => track.exact_distance(track.from[from], track.to[to])
+  }
 }

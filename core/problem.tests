@@ -1,5 +1,5 @@
 fn two_by_two(required: Int) -> Problem {
-  Problem { supply: [3, 2], demand: [1, 4], required, costs: [[0, 10], [5, 7]] }
+  Problem { supply: [3, 2], demand: [1, 4], required, costs: :by_table([[0, 10], [5, 7]]) }
 }
 
 fn moves_of(rows: [(Size, Size, Mass)]) -> List<Move<Size>> {

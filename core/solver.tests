@@ -2,7 +2,7 @@ import random
 import ./histogram { Mass }
 
 fn whole(supply: [Mass], demand: [Mass], costs: [List<u64>]) -> Problem {
-  Problem { supply, demand, required: supply.sum(), costs }
+  Problem { supply, demand, required: supply.sum(), costs: :by_table(costs) }
 }
 
 test "the cheapest plan may pass over the cheapest move" {
