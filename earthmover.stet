@@ -6,11 +6,13 @@ import ./core/comparison { problem_of }
 import ./core/histogram
 import ./core/problem
 import ./core/solver { solve }
+import ./core/track
 
 pub type Histogram<Bin: Owned + Copy> = histogram.Histogram<Bin>
 pub type HistogramError = histogram.HistogramError
 pub type Mass = histogram.Mass
 pub type Ground<Bin> = comparison.Ground<Bin>
+pub type Circumference = track.Circumference
 pub type Amount = comparison.Amount
 pub type CompareError = comparison.CompareError
 pub type Move<Bin> = problem.Move<Bin>
@@ -23,6 +25,9 @@ pub fn from_counts(counts: [Int]) -> Histogram<Int> fails HistogramError {
 
 // The ground for bins that are their own positions on a line.
 pub fn line() -> Ground<Int> { :line(own_position) }
+
+// The ground for bins that are their own positions on a circle, such as `circle(24)` for hours.
+pub fn circle(circumference: Circumference) -> Ground<Int> { :circle(own_position, circumference) }
 
 fn own_position(bin: Int) -> Int { bin }
 

@@ -2,12 +2,13 @@
 
 import ./histogram { Histogram }
 import ./problem { Costs, Problem }
-import ./track { Track }
+import ./track { Circumference, Track }
 
 // What it costs to move one unit of mass between two bins.
 pub type Ground<Bin> =
   | custom(fn(Bin, Bin) -> Int)  // Any cost from the first bin to the second, if it isn't negative.
-  | line(fn(Bin) -> Int)         // The distance between the bins' positions.
+  | line(fn(Bin) -> Int)  // The distance between the bins' positions.
+  | circle(fn(Bin) -> Int, Circumference)  // The same, by the shorter way around.
 
 // How much mass has to move. In a partial match, the plan chooses which units those are.
 pub type Amount =
@@ -40,6 +41,8 @@ pub fn problem_of<Bin: Owned + Copy>(
   costs: Costs = match ground {
     :custom(cost) => :by_table(from.bins.map(a => to.bins.map(b => checked(cost(a, b)))))
     :line(position) => :by_track(Track { from: from.bins.map(position), to: to.bins.map(position) })
+    :circle(position, lap) =>
+      :by_track(Track.circle(from.bins.map(position), to.bins.map(position), lap))
   }
 
   Problem { supply: from.masses, demand: to.masses, required, costs }

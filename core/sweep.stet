@@ -4,12 +4,54 @@ import ./heights { Heights }
 import ./problem { Move, Problem }
 import ./track { Stop, Track }
 
+// The stretch of track from one stop to the next, and the mass that goes forward along it.
+type Leg { length: i128, flow: Int }
+
 // Returns the cheapest moves, and heights that show it.
 pub fn propose(problem: Problem, track: Track) -> (List<Move<Size>>, Heights) {
   require problem.moves_everything()
 
-  stops = track.stops()
-  (match_in_order(problem, stops), heights_along(problem, stops))
+  var stops = track.stops()
+  if track.circumference is not none and not stops.is_empty() {
+    // Once a circle is cut at a leg that no mass needs, it's a line.
+    cut = median_leg(legs_of(problem, track, stops))
+    stops = stops[cut + 1..] + stops[..cut + 1]
+  }
+
+  (match_in_order(problem, stops), heights_along(problem, stops, legs_of(problem, track, stops)))
+}
+
+// The leg after each stop. The last leg carries nothing, and on a line it has no length either.
+fn legs_of(problem: Problem, track: Track, stops: [Stop]) -> List<Leg> {
+  var legs = List<Leg>(), flow = 0
+  for at, stop in stops {
+    flow += if stop.is_source { problem.supply[stop.bin] } else { -problem.demand[stop.bin] }
+    next = stops.get(at + 1) else stops[0]
+    legs.push(Leg { length: length_between(track, stop, next), flow })
+  }
+
+  legs
+}
+
+fn length_between(track: Track, stop: Stop, next: Stop) -> i128 {
+  ahead = i128(next.position) - stop.position
+  if ahead >= 0 { ahead } else if track.circumference is some(lap) { ahead + lap } else { 0 }
+}
+
+// Cutting a circle at another leg subtracts that leg's flow from all of them. The work is then
+// least for the median flow, where each leg counts by its length.
+fn median_leg(legs: [Leg]) -> Size {
+  var order = List.filled_by(legs.size, at => at)
+  order.sort_by_int(at => legs[at].flow)
+
+  total = legs.sum(leg => leg.length)
+  var covered: i128 = 0
+  for at in order {
+    covered += legs[at].length
+    if 2 * covered >= total { return at }
+  }
+
+  panic("the last leg brings the length up to its total")
 }
 
 // On a line, no unit gains by overtaking another. So the first unit goes to the first place, the
@@ -33,22 +75,23 @@ fn match_in_order(problem: Problem, stops: [Stop]) -> List<Move<Size>> {
   moves
 }
 
-// The ground slopes down, as steeply as is fair, in whichever direction the mass is going.
-fn heights_along(problem: Problem, stops: [Stop]) -> Heights {
-  var heights = Heights {
-    from: List.filled(problem.supply.size, i128(0)),
-    to: List.filled(problem.demand.size, i128(0)),
-  }
-
-  var height: i128 = 0, flow = 0
+// The ground slopes down, as steeply as is fair, in whichever direction the mass is going. A circle
+// has to end at the height where it began, so the legs that carry nothing make up the difference.
+fn heights_along(problem: Problem, stops: [Stop], legs: [Leg]) -> Heights {
+  var from = List.filled(problem.supply.size, i128(0))
+  var to = List.filled(problem.demand.size, i128(0))
+  var height: i128 = 0, left_to_climb = legs.sum(leg => leg.flow.sign() * leg.length)
   for at, stop in stops {
-    if at > 0 {
-      height -= flow.sign() * (i128(stop.position) - stops[at - 1].position)
+    if stop.is_source { from[stop.bin] = height } else { to[stop.bin] = height }
+    Leg { length, flow } = legs[at]
+    if flow != 0 {
+      height -= flow.sign() * length
+    } else {
+      climb = left_to_climb.clamp(-length, length)
+      height += climb
+      left_to_climb -= climb
     }
-
-    if stop.is_source { heights.from[stop.bin] = height } else { heights.to[stop.bin] = height }
-    flow += if stop.is_source { problem.supply[stop.bin] } else { -problem.demand[stop.bin] }
   }
 
-  heights
+  Heights { from, to }
 }

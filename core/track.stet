@@ -1,18 +1,38 @@
-// Bins that lie along a line, where a move costs the distance between their positions.
+// Bins that lie along a line or around a circle, where a move costs the distance that it travels.
 
-// The position of each source, and of each target.
-pub data Track { from: List<Int>, to: List<Int> }
+pub type Circumference = Int where it >= 1
+
+// The position of each source, and of each target. A line has no circumference.
+pub data Track { from: List<Int>, to: List<Int>, circumference: Circumference? = none }
+  where from.all(at => is_on_track(at, circumference)), to.all(at => is_on_track(at, circumference))
 
 // A source or a target, by its index.
 pub data Stop { position: Int, is_source: Bool, bin: Size }
 
+pub fn is_on_track(position: Int, circumference: Circumference?) -> Bool {
+  if circumference is some(length) { 0 <= position < length } else { true }
+}
+
+// Makes a circle, on which positions that are whole laps apart are the same.
+pub fn Track.circle(from: [Int], to: [Int], circumference: Circumference) -> Track {
+  Track {
+    from: from.map(position => position.floor_mod(circumference)),
+    to: to.map(position => position.floor_mod(circumference)),
+    circumference,
+  }
+}
+
 pub inline fn Track.distance(self, a: Int, b: Int) -> u64 {
   claim result == @exact_distance(a, b)
 
-  u64((i128(a) - b).abs())
+  direct = (i128(a) - b).abs()
+  u64(if @circumference is some(length) { min(direct, length - direct) } else { direct })
 }
 
-pub spec fn Track.exact_distance(self, a: Int, b: Int) -> Int { max(a - b, b - a) }
+pub spec fn Track.exact_distance(self, a: Int, b: Int) -> Int {
+  direct = max(a - b, b - a)
+  if @circumference is some(length) { min(direct, length - direct) } else { direct }
+}
 
 // All of the sources and targets, in order of position.
 pub fn Track.stops(self) -> List<Stop> {
@@ -50,15 +70,13 @@ pub fn Track.check_drops(self, source_heights: [i128], target_heights: [i128]) -
 
   stops = @stops()
 
-  // The earlier sources set a floor on a target's height plus its position, and the earlier targets
-  // set a ceiling on a source's height minus its position.
-  var floor = i128.min_value(), ceiling = i128.max_value()
+  var sources = Extremes {}, targets = Extremes {}
   for at, stop in stops {
     invariant every done in stops[..at] {
       if done.is_source {
-        source_heights[done.bin] + done.position <= floor
+        sources.covers(source_heights[done.bin], done.position)
       } else {
-        target_heights[done.bin] - done.position >= ceiling
+        targets.covers(-target_heights[done.bin], done.position)
       }
     }
 
@@ -73,14 +91,35 @@ pub fn Track.check_drops(self, source_heights: [i128], target_heights: [i128]) -
 
     if stop.is_source {
       height = source_heights[stop.bin]
-      if height - stop.position > ceiling { return false }
-      floor = max(floor, height + stop.position)
+      if not targets.allows(height, stop.position, @circumference) { return false }
+      sources.add(height, stop.position)
     } else {
-      height = target_heights[stop.bin]
-      if height + stop.position < floor { return false }
-      ceiling = min(ceiling, height - stop.position)
+      depth = -target_heights[stop.bin]
+      if not sources.allows(depth, stop.position, @circumference) { return false }
+      targets.add(depth, stop.position)
     }
   }
 
   true
+}
+
+// A move's drop is its source's height plus its target's depth, so each stop has a share in it.
+// This sums up the stops of one kind so far, as the largest share plus position, and minus
+// position.
+type Extremes { plus: i128 = i128.min_value(), minus: i128 = i128.min_value() }
+
+fn Extremes.add(edit self, share: i128, position: Int) {
+  @plus = max(@plus, share + position)
+  @minus = max(@minus, share - position)
+}
+
+// Whether a later stop of the other kind is fair with all of these, both directly and around the
+// back of a circle.
+fn Extremes.allows(self, share: i128, position: Int, circumference: Circumference?) -> Bool {
+  if @plus > position - share { return false }
+  if circumference is some(length) { @minus <= length - (share + position) } else { true }
+}
+
+spec fn Extremes.covers(self, share: Int, position: Int) -> Bool {
+  share + position <= @plus and share - position <= @minus
 }

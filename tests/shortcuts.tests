@@ -1,8 +1,13 @@
-import earthmover { Histogram, Move, from_counts, line, plan }
+import earthmover { Histogram, Move, circle, from_counts, line, plan }
 import random
 import ./model { SmallBin, SmallPiles, is_honest, least_work, topped_up, total, widened }
 
 fn gap(from: Int, to: Int) -> Int { (from - to).abs() }
+
+fn gap_around(from: Int, to: Int, lap: Int) -> Int {
+  min((from - to).floor_mod(lap), (to - from).floor_mod(lap))
+}
+
 fn length(word: Text) -> Int { word.size }
 
 // Spreads 200 units over bins between -`reach` and `reach`.
@@ -43,4 +48,42 @@ test "the line's shortcut agrees with the general solver" (seed: u64, reach: u8)
   var rng = random.new(seed)
   (from, to) = (scattered(edit rng, reach), scattered(edit rng, reach))
   expect plan(from, to, line()).distance == plan(from, to, :custom(gap)).distance
+}
+
+test "on a circle, 23:00 is two hours from 01:00, on any day" {
+  late = Histogram<Int>.of([(each(23, -1, 47), 3)])
+  expect plan(late, Histogram.of([(1, 3)]), circle(24)).distance == 6
+  expect plan(late, Histogram.of([(1, 3)]), circle(1)).distance == 0
+}
+
+test "the largest mass can cross the largest circle" {
+  (lap, mass) = (Int.max_value(), Int.max_value())
+  (from, to) = (Histogram<Int>.of([(lap - 1, mass)]), Histogram<Int>.of([(lap / 2, mass)]))
+  expect plan(from, to, circle(lap)).distance == i128(lap / 2) * mass
+}
+
+type SmallLap = Int where 1 <= it <= 12
+
+test "a plan on a circle is honest and the cheapest" (
+  a: SmallPiles,
+  b: SmallPiles,
+  spare: SmallBin,
+  lap: SmallLap,
+) {
+  from = topped_up(widened(a), widened(b), spare)
+  to = topped_up(widened(b), widened(a), spare)
+  cost = gap_around(_, _, lap)
+  for required in 0..=total(from) {
+    found = plan(Histogram.of(from), Histogram.of(to), circle(lap), :exactly(required))
+    expect is_honest(found, from, to, required, cost)
+    expect found.distance == least_work(from, to, required, cost)
+  }
+}
+
+test "the circle's shortcut agrees with the general solver" (seed: u64, reach: u8) {
+  var rng = random.new(seed)
+  lap = 1 + rng.below(100)
+  (from, to) = (scattered(edit rng, reach), scattered(edit rng, reach))
+  expect plan(from, to, circle(lap)).distance
+    == plan(from, to, :custom(gap_around(_, _, lap))).distance
 }
