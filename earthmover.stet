@@ -2,6 +2,7 @@
 
 pub module
 
+import ./core/bounds
 import ./core/comparison { problem_of }
 import ./core/histogram
 import ./core/problem
@@ -39,6 +40,16 @@ pub fn plan<Bin: Owned + Copy>(
   amount: Amount = :all,
 ) -> Plan<Bin> fails CompareError {
   with_bins(solve(problem_of(from, to, ground, amount)), from.bins, to.bins)
+}
+
+// Returns a number that's never above the distance, in a fraction of the time that `plan` takes.
+pub fn lower_bound<Bin: Owned + Copy>(
+  from: Histogram<Bin>,
+  to: Histogram<Bin>,
+  ground: Ground<Bin>,
+  amount: Amount = :all,
+) -> i128 fails CompareError {
+  bounds.lower_bound(problem_of(from, to, ground, amount))
 }
 
 // Replaces the indexes in a plan with the bins that they stand for.

@@ -23,6 +23,8 @@ pub fn erratic_cost(from: Int, to: Int, salt: u8) -> Int {
   (from * from * 7 + from * to * (Int(salt) + 3) + to * 13 + salt).floor_mod(11)
 }
 
+pub fn gap(from: Int, to: Int) -> Int { (from - to).abs() }
+
 // Tries every way to move `required` units, one unit at a time.
 pub fn least_work(
   from: [(Int, Int)],

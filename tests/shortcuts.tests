@@ -1,8 +1,6 @@
 import earthmover { Histogram, Move, circle, from_counts, line, plan }
 import random
-import ./model { SmallBin, SmallPiles, is_honest, least_work, topped_up, total, widened }
-
-fn gap(from: Int, to: Int) -> Int { (from - to).abs() }
+import ./model { SmallBin, SmallPiles, gap, is_honest, least_work, topped_up, total, widened }
 
 fn gap_around(from: Int, to: Int, lap: Int) -> Int {
   min((from - to).floor_mod(lap), (to - from).floor_mod(lap))
