@@ -6,6 +6,7 @@ import ./core/bounds
 import ./core/comparison { problem_of }
 import ./core/histogram
 import ./core/problem
+import ./core/ranking { rank }
 import ./core/solver { solve }
 import ./core/track
 
@@ -18,6 +19,15 @@ pub type Amount = comparison.Amount
 pub type CompareError = comparison.CompareError
 pub type Move<Bin> = problem.Move<Bin>
 pub type Plan<Bin> = solver.Plan<Bin>
+pub type Neighbor<Bin> = ranking.Neighbor<Bin>
+pub type Ranking<Bin> = ranking.Ranking<Bin>
+
+// The first candidate that can't be compared with the query, and why.
+pub data CandidateError { index: Size, reason: CompareError }
+
+CandidateError is Shown {
+  fn text(self) -> Text { "candidate {@index}: {@reason}" }
+}
 
 // Makes a histogram whose bins are 0, 1, 2 and so on.
 pub fn from_counts(counts: [Int]) -> Histogram<Int> fails HistogramError {
@@ -50,6 +60,30 @@ pub fn lower_bound<Bin: Owned + Copy>(
   amount: Amount = :all,
 ) -> i128 fails CompareError {
   bounds.lower_bound(problem_of(from, to, ground, amount))
+}
+
+// Returns the `count` candidates that the query is cheapest to move onto, or all of them if there
+// are fewer. Ties go to the earlier candidate. It fails if `plan` would for any candidate, even one
+// that's too far away to be a neighbor.
+pub fn nearest<Bin: Owned + Copy>(
+  query: Histogram<Bin>,
+  candidates: [Histogram<Bin>],
+  count: Size,
+  ground: Ground<Bin>,
+  amount: Amount = :all,
+) -> Ranking<Bin> fails CandidateError {
+  var lower_bounds = List<i128>()
+  for index, candidate in candidates {
+    bound = lower_bound(query, candidate, ground, amount) catch reason {
+      fail CandidateError { index, reason }
+    }
+
+    lower_bounds.push(bound)
+  }
+
+  rank(lower_bounds, count, index => plan(query, candidates[index], ground, amount) catch _ {
+    panic("a candidate that has a bound has a plan")
+  })
 }
 
 // Replaces the indexes in a plan with the bins that they stand for.

@@ -1,0 +1,26 @@
+type Small = Int where 0 <= it <= 3
+
+// Each candidate is a bound, and how far its distance is above that.
+fn ranked(candidates: [(Small, Small)], count: Size) -> Ranking<Int> {
+  bounds = candidates.map(candidate => i128(candidate.0))
+  rank(bounds, count, index => Plan<Int> {
+    distance: bounds[index] + candidates[index].1,
+    moves: [],
+  })
+}
+
+test "a bound that ties with a neighbor is only skipped if its candidate comes later" {
+  ranking = ranked([(2, 0), (0, 2), (2, 0)], 1)
+  expect ranking.neighbors.map(neighbor => neighbor.index) == [0] and ranking.skipped == 1
+}
+
+test "any true bounds give the neighbors that sorting would" (
+  candidates: List<(Small, Small)>,
+  count: Small,
+) {
+  all = List
+    .filled_by(candidates.size, index => index)
+    .sorted_by(index => Int(candidates[index].0) + candidates[index].1)
+  expect ranked(candidates, count).neighbors.map(neighbor => neighbor.index)
+    == all.first_items(count)
+}
