@@ -1,0 +1,99 @@
+// Times large comparisons, and searches with and without skipping.
+
+import earthmover { Amount, Ground, Histogram, circle, line, nearest, plan }
+import random
+
+type Point = (Int, Int)
+
+fn blocks_apart(a: Point, b: Point) -> Int { (a.0 - b.0).abs() + (a.1 - b.1).abs() }
+fn squared_gap(a: Point, b: Point) -> Int { (a.0 - b.0) * (a.0 - b.0) + (a.1 - b.1) * (a.1 - b.1) }
+
+// Returns uneven masses, whose total only depends on how many there are.
+fn masses(edit rng: random.Rng, size: Size) -> List<Int> {
+  var result = List.filled_by(size, at => 1 + at * at % 1009)
+  rng.shuffle(edit result)
+  result
+}
+
+// Bins that are scattered over a stretch of the track, which starts anywhere.
+fn scatter(edit rng: random.Rng, size: Size) -> Histogram<Int> {
+  start = rng.below(1_000_000_000)
+  Histogram.of(masses(edit rng, size).map(mass => (start + rng.below(1_000_000_000), mass)))
+}
+
+// Points that are scattered over a square, which is anywhere.
+fn cloud(edit rng: random.Rng, size: Size) -> Histogram<Point> {
+  (x, y) = (rng.below(1000), rng.below(1000))
+  Histogram.of(
+    masses(edit rng, size).map(mass => ((x + rng.below(1000), y + rng.below(1000)), mass))
+  )
+}
+
+// A picture with some mass in every cell, and most of it in two blobs.
+fn picture(edit rng: random.Rng, side: Size) -> Histogram<Point> {
+  var cells = List.filled_by(side * side, at => ((at % side, at / side), 1))
+  for _ in 0..2 {
+    (x, y) = (rng.below(side), rng.below(side))
+    for _ in 0..4 * cells.size {
+      column = (x + rng.below(3) - rng.below(3)).clamp(0, side - 1)
+      row = (y + rng.below(3) - rng.below(3)).clamp(0, side - 1)
+      cells[row * side + column].1 += 1
+    }
+  }
+
+  Histogram.of(cells)
+}
+
+fn time_plan<Bin: Owned + Copy>(
+  name: Str,
+  pair: [Histogram<Bin>],
+  ground: Ground<Bin>,
+  amount: Amount = :all,
+) {
+  start = Clock.monotonic()
+  found = plan(pair[0], pair[1], ground, amount)
+  Console.print("{name}: {found.moves.size} moves in {(Clock.monotonic() - start).ms()} ms")
+}
+
+// The first histogram is the query.
+fn time_search<Bin: Owned + Copy>(name: Str, histograms: [Histogram<Bin>], ground: Ground<Bin>) {
+  (query, candidates) = (histograms[0], histograms[1..])
+  start = Clock.monotonic()
+  ranking = nearest(query, candidates, 10, ground)
+  searched = Clock.monotonic()
+  distances = candidates.map(candidate => plan(query, candidate, ground).distance).sorted()
+  scanned = Clock.monotonic()
+
+  if ranking.neighbors.map(neighbor => neighbor.plan.distance) != distances[..10] {
+    panic("skipping changed the neighbors")
+  }
+
+  times = "{(searched - start).ms()} ms, against {(scanned - searched).ms()} ms for all"
+  Console.print("{name}: skipped {ranking.skipped} of {candidates.size} in {times}")
+}
+
+fn main() {
+  var rng = random.new(1)
+  long = List.filled_by(2, _ => scatter(edit rng, 1_000_000))
+  time_plan("line, 1,000,000 bins", long, line())
+  time_plan("circle, 1,000,000 bins", long, circle(1_000_000_000))
+
+  short = List.filled_by(2, _ => scatter(edit rng, 2000))
+  time_plan("line, 2,000 bins, partial", short, line(), :exactly(short[0].total / 2))
+
+  clouds = List.filled_by(2, _ => cloud(edit rng, 2000))
+  time_plan("2,000 points", clouds, :custom(squared_gap))
+  time_plan("2,000 points, partial", clouds, :custom(squared_gap), :exactly(clouds[0].total / 2))
+
+  tracks = List.filled_by(10_001, _ => scatter(edit rng, 256))
+  time_search("line, 256 bins", tracks, line())
+  time_search("circle, 256 bins", tracks, circle(2_000_000_000))
+
+  small_clouds = List.filled_by(2001, _ => cloud(edit rng, 64))
+  time_search("64 points", small_clouds, :custom(blocks_apart))
+  time_search("64 points, squared cost", small_clouds, :custom(squared_gap))
+
+  pictures = List.filled_by(2001, _ => picture(edit rng, 8))
+  time_search("8 by 8 pictures", pictures, :custom(blocks_apart))
+  time_search("8 by 8 pictures, squared cost", pictures, :custom(squared_gap))
+}
