@@ -29,6 +29,11 @@ fn cloud(edit rng: random.Rng, size: Size) -> Histogram<Point> {
   )
 }
 
+fn with_peak(points: Histogram<Point>, mass: Int) -> Histogram<Point> {
+  pairs = List.filled_by(points.bins.size, at => (points.bins[at], Int(points.masses[at])))
+  Histogram.of(pairs + [((500, 500), mass)])
+}
+
 // A picture with some mass in every cell, and most of it in two blobs.
 fn picture(edit rng: random.Rng, side: Size) -> Histogram<Point> {
   var cells = List.filled_by(side * side, at => ((at % side, at / side), 1))
@@ -84,6 +89,16 @@ fn main() {
   clouds = List.filled_by(2, _ => cloud(edit rng, 2000))
   time_plan("2,000 points", clouds, :custom(squared_gap))
   time_plan("2,000 points, partial", clouds, :custom(squared_gap), :exactly(clouds[0].total / 2))
+
+  peak = with_peak(clouds[0], 9 * clouds[0].total)
+  even = Histogram.of(List.filled_by(2000, at => (clouds[1].bins[at], 10 * clouds[1].masses[at])))
+  time_plan("2,000 points, from one peak", [peak, even], :custom(squared_gap))
+  time_plan("2,000 points, to one peak", [even, peak], :custom(squared_gap))
+
+  many = cloud(edit rng, 20_000)
+  few = Histogram.of(cloud(edit rng, 10).bins.map(bin => (bin, many.total / 10)))
+  time_plan("20,000 points to 10", [many, few], :custom(squared_gap), :lighter)
+  time_plan("10 points to 20,000", [few, many], :custom(squared_gap), :lighter)
 
   tracks = List.filled_by(10_001, _ => scatter(edit rng, 256))
   time_search("line, 256 bins", tracks, line())

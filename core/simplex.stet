@@ -8,8 +8,15 @@ import ./tree { Tree }
 // A move that isn't in the tree, and what each unit would save by taking it.
 type Shortcut { from: Size, to: Size, saving: i128 }
 
-// Where the search for a shortcut has got to, in the table of all sources and targets.
-type Scan { rows: Size, columns: Size, block_size: Size, row: Size = 0, column: Size = 0 }
+// The search for a shortcut goes through the table of all sources and targets, a block at a time.
+type Scan {
+  columns: Size,
+  block_size: Size,
+  turns: List<Int>,  // For each row, how many shortcuts a block may give before the scan moves on.
+  row: Size = 0,
+  column: Size = 0,
+  turns_used: Int = 0,
+}
 
 // Returns the cheapest moves, and heights that show it.
 //
@@ -19,7 +26,7 @@ pub fn propose(problem: Problem) -> (List<Move<Size>>, Heights) {
   supply = with_extra(problem.supply, problem.demand.sum() - problem.required)
   demand = with_extra(problem.demand, problem.supply.sum() - problem.required)
   var tree = Tree.new(supply, demand)
-  var scan = Scan.new(supply.size, demand.size)
+  var scan = Scan.new(supply, demand.size)
   while scan.next_shortcut(problem, tree.heights) is some(shortcut) {
     tree.pivot(shortcut.from, supply.size + shortcut.to, shortcut.saving)
   }
@@ -53,16 +60,21 @@ inline fn cost_with_extras(problem: Problem, from: Size, to: Size) -> u64 {
   if is_real_source or is_real_target { 0 } else { 1 }
 }
 
-fn Scan.new(rows: Size, columns: Size) -> Scan {
-  Scan { rows, columns, block_size: (rows * columns).isqrt() }
+// A heavy source needs an edge to many targets, so it gets turns in proportion to its mass. With
+// only one, each of those edges would take a pass over the whole table.
+fn Scan.new(supply: [Mass], columns: Size) -> Scan {
+  block_size = min((supply.size * columns).isqrt(), columns)
+  total = supply.sum(mass => i128(mass))
+  Scan { columns, block_size, turns: supply.map(mass => Int(i128(mass) * block_size / total)) }
 }
 
-// Returns the best shortcut in the next block that has one, or none if no block does. Looking a
-// block at a time takes more pivots than finding the best of all would, but far less time.
+// Returns the best shortcut in the next block that has one, or none if no block does. That takes
+// more pivots than finding the best of all would, but far less time.
 fn Scan.next_shortcut(edit self, problem: Problem, heights: [i128]) -> Shortcut? {
-  target_heights = heights[@rows..@rows + @columns]
+  rows = @turns.size
+  target_heights = heights[rows..rows + @columns]
   var best = Shortcut { from: 0, to: 0, saving: 0 }, seen = 0
-  while seen < @rows * @columns and (best.saving == 0 or seen < @block_size) {
+  while seen < rows * @columns and best.saving == 0 {
     (from, end) = (@row, min(@column + @block_size, @columns))
     height = heights[from]
     for to in @column..end {
@@ -71,7 +83,11 @@ fn Scan.next_shortcut(edit self, problem: Problem, heights: [i128]) -> Shortcut?
     }
 
     seen += end - @column
-    (@row, @column) = if end < @columns { (from, end) } else { ((from + 1) % @rows, 0) }
+    @turns_used += 1
+    if best.saving == 0 or @turns_used >= @turns[from] {
+      (@row, @column) = if end < @columns { (from, end) } else { ((from + 1) % rows, 0) }
+      @turns_used = 0
+    }
   }
 
   if best.saving > 0 { best } else { none }
