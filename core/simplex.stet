@@ -2,38 +2,59 @@
 
 import ./heights { Heights }
 import ./histogram { Mass }
-import ./problem { Move, Problem }
+import ./problem { Costs, Move, Problem }
+import ./track { Track }
 import ./tree { Tree }
 
 // A move that isn't in the tree, and what each unit would save by taking it.
-type Shortcut { from: Size, to: Size, saving: i128 }
+type Pivot { from: Size, to: Size, saving: i128 }
 
-// The search for a shortcut goes through the table of all sources and targets, a block at a time.
+// The search for a pivot goes through the table of all sources and targets, a block at a time.
 type Scan {
   columns: Size,
   block_size: Size,
-  turns: List<Int>,  // For each row, how many shortcuts a block may give before the scan moves on.
+  turns: List<Int>,  // For each row, how many pivots a block may give before the scan moves on.
   row: Size = 0,
   column: Size = 0,
   turns_used: Int = 0,
 }
 
 // Returns the cheapest moves, and heights that show it.
-//
+pub fn propose(problem: Problem) -> (List<Move<Size>>, Heights) {
+  if problem.supply.size >= problem.demand.size { return optimize(problem) }
+
+  // The tree is quickest with few targets, so this solves the problem backward.
+  (moves, heights) = optimize(reversed(problem))
+  (
+    moves.map(move => Move { from: move.to, to: move.from, mass: move.mass }),
+    Heights { from: heights.to.map(height => -height), to: heights.from.map(height => -height) },
+  )
+}
+
+fn reversed(problem: Problem) -> Problem {
+  costs: Costs = match problem.costs {
+    :by_table(rows) =>
+      :by_table(List.filled_by(problem.demand.size, to => rows.map(row => row[to])))
+    :by_track(track) => :by_track(Track { ..track, from: track.to, to: track.from })
+  }
+
+  Problem { supply: problem.demand, demand: problem.supply, required: problem.required, costs }
+}
+
 // The method needs all of the mass to move. So in a partial match, an extra source fills the room
 // that the targets have left over, and an extra target takes the mass that stays behind.
-pub fn propose(problem: Problem) -> (List<Move<Size>>, Heights) {
+fn optimize(problem: Problem) -> (List<Move<Size>>, Heights) {
   supply = with_extra(problem.supply, problem.demand.sum() - problem.required)
   demand = with_extra(problem.demand, problem.supply.sum() - problem.required)
   var tree = Tree.new(supply, demand)
   var scan = Scan.new(supply, demand.size)
-  while scan.next_shortcut(problem, tree.heights) is some(shortcut) {
-    tree.pivot(shortcut.from, supply.size + shortcut.to, shortcut.saving)
+  while scan.next_pivot(problem, tree) is some(Pivot { from, to, .. }) {
+    tree.pivot(from, supply.size + to, cost_with_extras(problem, from, to))
   }
 
   var moves = List<Move<Size>>()
   for node in 0..supply.size + demand.size {
-    (from, target, mass) = tree.edge(node) else continue
+    (from, target, mass) = tree.shipment(node) else continue
     to = target - supply.size
     if from < problem.supply.size and to < problem.demand.size {
       moves.push(Move { from, to, mass })
@@ -41,8 +62,8 @@ pub fn propose(problem: Problem) -> (List<Move<Size>>, Heights) {
   }
 
   heights = Heights {
-    from: tree.heights[..problem.supply.size],
-    to: tree.heights[supply.size..supply.size + problem.demand.size],
+    from: List.filled_by(problem.supply.size, from => tree.source_height(from)),
+    to: tree.target_heights()[..problem.demand.size],
   }
 
   (moves, heights)
@@ -68,18 +89,18 @@ fn Scan.new(supply: [Mass], columns: Size) -> Scan {
   Scan { columns, block_size, turns: supply.map(mass => Int(i128(mass) * block_size / total)) }
 }
 
-// Returns the best shortcut in the next block that has one, or none if no block does. That takes
+// Returns the best pivot in the next block that has one, or none if no block does. That takes
 // more pivots than finding the best of all would, but far less time.
-fn Scan.next_shortcut(edit self, problem: Problem, heights: [i128]) -> Shortcut? {
+fn Scan.next_pivot(edit self, problem: Problem, tree: Tree) -> Pivot? {
   rows = @turns.size
-  target_heights = heights[rows..rows + @columns]
-  var best = Shortcut { from: 0, to: 0, saving: 0 }, seen = 0
+  target_heights = tree.target_heights()
+  var best = Pivot { from: 0, to: 0, saving: 0 }, seen = 0
   while seen < rows * @columns and best.saving == 0 {
     (from, end) = (@row, min(@column + @block_size, @columns))
-    height = heights[from]
+    height = tree.source_height(from)
     for to in @column..end {
       saving = height - target_heights[to] - cost_with_extras(problem, from, to)
-      if saving > best.saving { best = Shortcut { from, to, saving } }
+      if saving > best.saving { best = Pivot { from, to, saving } }
     }
 
     seen += end - @column

@@ -1,3 +1,4 @@
+import graph { Network }
 import random
 import ./histogram { Mass }
 
@@ -34,4 +35,53 @@ test "problems that are full of ties are solved" (seed: u64) {
   costs = List.filled_by(size, _ => List.filled_by(size, _ => u64(rng.below(3))))
   ones = List.filled(size, Mass(1))
   expect solve(whole(ones, ones, costs)).moves.size == size
+}
+
+type Piles = List<Mass> where 1 <= it.size <= 5
+
+test "masses and costs of any size are solved" (
+  supply: Piles,
+  demand: Piles,
+  cells: [u64; 25],
+  spare: u8,
+) {
+  // A histogram's total fits in an Int.
+  (from, to) =
+    (supply.map(mass => Mass(mass.ceil_div(6))), demand.map(mass => Mass(mass.ceil_div(6))))
+  required = max(min(from.sum(), to.sum()) - spare, 0)
+  rows = List.filled_by(from.size, row => cells[5 * row..5 * row + to.size].list())
+  plan = solve(Problem { supply: from, demand: to, required, costs: :by_table(rows) })
+  expect plan.moves.sum(move => Int(move.mass)) == required
+}
+
+// Solves the problem with the graph library, which uses another algorithm.
+fn cost_of_cheapest_flow(problem: Problem) -> i128 {
+  sources = problem.supply.size
+  (start, end) = (sources + problem.demand.size, sources + problem.demand.size + 1)
+
+  // Each edge has its ends, its capacity and its cost.
+  var edges = List<((Int, Int), u32, u32)>()
+  for to, mass in problem.demand { edges.push(((sources + to, end), u32(mass), 0)) }
+  for from, mass in problem.supply {
+    edges.push(((start, from), u32(mass), 0))
+    for to in 0..problem.demand.size {
+      edges.push(((from, sources + to), u32(mass), u32(problem.cost(from, to))))
+    }
+  }
+
+  network = Network.from_edges(end + 1, edges.map(edge => edge.0)) else panic("a node is missing")
+  costs = edges.map(edge => edge.2)
+  network.min_cost_flow(start, end, edges.map(edge => edge.1), costs, problem.required).cost(costs)
+}
+
+test "problems of any shape agree with a minimum cost flow" (seed: u64) {
+  var rng = random.new(seed)
+  supply = List.filled_by(1 + rng.below(25), _ => Mass(1 + rng.below(1 << rng.below(8))))
+  demand = List.filled_by(1 + rng.below(25), _ => Mass(1 + rng.below(1 << rng.below(8))))
+  rows = supply.map(_ => demand.map(_ => u64(rng.below(50))))
+  most = min(supply.sum(), demand.sum())
+  for required in [Int(most), rng.below(most)] {
+    problem = Problem { supply, demand, required, costs: :by_table(rows) }
+    expect solve(problem).distance == cost_of_cheapest_flow(problem)
+  }
 }

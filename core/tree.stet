@@ -2,15 +2,20 @@
 //
 // Its nodes are the sources, then the targets, and last an artificial root. Mass only travels along
 // the tree's edges: a source sends mass to its parent, and a target receives mass from its parent.
+//
+// A source with no children is *asleep*. It isn't in its parent's list of children, and its own
+// height and depth go stale, so a pivot's time depends on the number of targets and not of sources.
 
 import ./histogram { Mass }
 
 // Going through the root costs more than any direct move, so no mass is left there in the end.
 const root_cost: i128 = 1 << 64
 
+type Edge { flow: Int, cost: i128 }
+
 type Node {
   parent: Size,
-  flow: Int,  // The mass on the edge to the parent.
+  edge: Edge,  // The edge to the parent.
   depth: Size,
   first_child: Size? = none,
   next_sibling: Size? = none,
@@ -18,31 +23,43 @@ type Node {
 }
 
 // Along each edge, the mass drops in height by exactly that edge's cost.
-pub type Tree { source_count: Size, nodes: List<Node>, pub readonly heights: List<i128> }
+pub type Tree { source_count: Size, nodes: List<Node>, heights: List<i128> }
 
 // Starts with all of the mass going through the root.
 pub fn Tree.new(supply: [Mass], demand: [Mass]) -> Tree {
   root = supply.size + demand.size
-  var nodes = (supply + demand).map(mass => Node { parent: root, flow: mass, depth: 1 })
-  nodes.push(Node { parent: root, flow: 0, depth: 0 })
-  heights =
-    List.filled_by(root + 1, node => if supply.size <= node < root { -root_cost } else { 0 })
+  nodes = supply.map(mass => Node.new(root, Edge { flow: mass, cost: 0 }))
+    + demand.map(mass => Node.new(root, Edge { flow: mass, cost: root_cost }))
+    + [Node.new(root, Edge { flow: 0, cost: 0 })]
 
-  var tree = Tree { source_count: supply.size, nodes, heights }
-  for node in 0..root { tree.attach(node, root) }
+  var tree = Tree { source_count: supply.size, nodes, heights: List.filled(root + 1, i128(0)) }
+  for target in supply.size..root {
+    tree.attach(target, root)
+    tree.refresh(target)
+  }
+
   tree
 }
 
+fn Node.new(parent: Size, edge: Edge) -> Node { Node { parent, edge, depth: 0 } }
+
+pub fn Tree.source_height(self, source: Size) -> i128 {
+  @heights[@nodes[source].parent] + @nodes[source].edge.cost
+}
+
+pub fn Tree.target_heights(self) -> [i128] { @heights[@source_count..@heights.size - 1] }
+
 // Returns the source and the target that a node's edge joins, and its mass, unless it carries none.
-pub fn Tree.edge(self, node: Size) -> (Size, Size, Mass)? {
-  mass = try Mass.of(@nodes[node].flow)
+pub fn Tree.shipment(self, node: Size) -> (Size, Size, Mass)? {
+  mass = try Mass.of(@nodes[node].edge.flow)
   parent = @nodes[node].parent
   if @is_source(node) { (node, parent, mass) } else { (parent, node, mass) }
 }
 
-// Adds the edge from `source` to `target`, which saves `saving` for each unit. That closes a cycle,
-// so this sends as much as it can around it, and removes an edge that has been emptied.
-pub fn Tree.pivot(edit self, source: Size, target: Size, saving: i128) {
+// Adds the edge from `source` to `target`. That closes a cycle, so this sends as much as it can
+// around it, and removes an edge that has been emptied.
+pub fn Tree.pivot(edit self, source: Size, target: Size, cost: u64) {
+  @wake(source)
   apex = @common_ancestor(source, target)
   (source_side_node, source_side_flow) = @bottleneck(source, apex)
   (target_side_node, target_side_flow) = @bottleneck(target, apex)
@@ -50,14 +67,27 @@ pub fn Tree.pivot(edit self, source: Size, target: Size, saving: i128) {
   @reroute(source, apex, flow)
   @reroute(target, apex, flow)
 
+  edge = Edge { flow, cost }
   if target_side_node is some(node) and target_side_flow == flow {
-    @rehang(target, node, source, flow)
-    @lift(target, saving)
+    cut_source = @nodes[node].parent
+    @rehang(target, node, source, edge)
+    @let_sleep(cut_source)
   } else {
-    node = source_side_node else panic("every cycle has an edge that loses mass")
-    @rehang(source, node, target, flow)
-    @lift(source, -saving)
+    cut_source = source_side_node else panic("every cycle has an edge that loses mass")
+    @rehang(source, cut_source, target, edge)
+    @let_sleep(cut_source)
   }
+}
+
+fn Tree.wake(edit self, source: Size) {
+  if @nodes[source].first_child is none {
+    @attach(source, @nodes[source].parent)
+    @refresh(source)
+  }
+}
+
+fn Tree.let_sleep(edit self, node: Size) {
+  if @is_source(node) and @nodes[node].first_child is none { @detach(node) }
 }
 
 fn Tree.is_source(self, node: Size) -> Bool { node < @source_count }
@@ -80,7 +110,7 @@ fn Tree.common_ancestor(self, first: Size, second: Size) -> Size {
 fn Tree.bottleneck(self, end: Size, apex: Size) -> (Size?, Int) {
   var found: Size? = none, least = Int.max_value(), node = end
   while node != apex {
-    flow = @nodes[node].flow
+    flow = @nodes[node].edge.flow
     wins_tie = found is none or not @is_source(end)
     if @is_source(node) == @is_source(end) and (flow < least or (flow == least and wins_tie)) {
       (found, least) = (node, flow)
@@ -95,33 +125,40 @@ fn Tree.bottleneck(self, end: Size, apex: Size) -> (Size?, Int) {
 fn Tree.reroute(edit self, end: Size, apex: Size, flow: Int) {
   var node = end
   while node != apex {
-    @nodes[node].flow += if @is_source(node) == @is_source(end) { -flow } else { flow }
+    @nodes[node].edge.flow += if @is_source(node) == @is_source(end) { -flow } else { flow }
     node = @nodes[node].parent
   }
 }
 
 // Cuts the edge above `top`, and hangs that subtree from `new_parent` by its node `end`. The path
 // from `end` to `top` turns upside down.
-fn Tree.rehang(edit self, end: Size, top: Size, new_parent: Size, new_flow: Int) {
-  var node = end, parent = new_parent, flow = new_flow
+fn Tree.rehang(edit self, end: Size, top: Size, new_parent: Size, new_edge: Edge) {
+  var node = end, parent = new_parent, edge = new_edge
   loop {
     old_parent = @nodes[node].parent
     @detach(node)
     @attach(node, parent)
-    flow = replace(edit @nodes[node].flow, flow)
-    if node == top { return }
+    edge = replace(edit @nodes[node].edge, edge)
+    if node == top { break }
     (node, parent) = (old_parent, node)
+  }
+
+  @refresh_subtree(end)
+}
+
+fn Tree.refresh_subtree(edit self, top: Size) {
+  var node = top
+  loop {
+    @refresh(node)
+    node = @next_below(top, node) else return
   }
 }
 
-// Raises a subtree's heights, and brings its depths up to date.
-fn Tree.lift(edit self, top: Size, rise: i128) {
-  var node = top
-  loop {
-    @heights[node] += rise
-    @nodes[node].depth = @nodes[@nodes[node].parent].depth + 1
-    node = @next_below(top, node) else return
-  }
+// Works out a node's height and depth from its parent's.
+inline fn Tree.refresh(edit self, node: Size) {
+  (parent, cost) = (@nodes[node].parent, @nodes[node].edge.cost)
+  @heights[node] = @heights[parent] + if @is_source(node) { cost } else { -cost }
+  @nodes[node].depth = @nodes[parent].depth + 1
 }
 
 // The node after this one in a preorder walk of the subtree at `top`.
