@@ -2,7 +2,7 @@
 
 import ./histogram { Histogram }
 import ./problem { Costs, Problem }
-import ./track { Circumference, Track }
+import ./track { Circumference, Track, distance_around }
 
 // What it costs to move one unit of mass between two bins.
 pub type Ground<Bin> =
@@ -37,6 +37,17 @@ pub fn problem_of<Bin: Owned + Copy>(
   ground: Ground<Bin>,
   amount: Amount,
 ) -> Problem fails CompareError {
+  claim fails == not can_compare(from, to, ground, amount)
+  claim if succeeds { result.supply == from.masses and result.demand == to.masses }
+  claim if succeeds { result.required == amount.mass(from.total, to.total) }
+  claim if succeeds {
+    every source in 0..from.bins.size {
+      every target in 0..to.bins.size {
+        result.unit_cost(source, target) == ground.cost(from.bins[source], to.bins[target])
+      }
+    }
+  }
+
   required = required_mass(amount, from.total, to.total)
   costs: Costs = match ground {
     :custom(cost) => :by_table(from.bins.map(a => to.bins.map(b => checked(cost(a, b)))))
@@ -59,3 +70,32 @@ fn required_mass(amount: Amount, from_total: Int, to_total: Int) -> Int fails Co
 }
 
 fn checked(cost: Int) -> u64 fails CompareError { u64.of(cost) else fail :negative_cost(cost) }
+
+pub spec fn can_compare<Bin: Owned + Copy>(
+  from: Histogram<Bin>,
+  to: Histogram<Bin>,
+  ground: Ground<Bin>,
+  amount: Amount,
+) -> Bool {
+  (amount is not :all or from.total == to.total)
+    and 0 <= amount.mass(from.total, to.total) <= min(from.total, to.total)
+    and every a in from.bins {
+      every b in to.bins { ground.cost(a, b) >= 0 }
+    }
+}
+
+pub spec fn Amount.mass(self, from_total: Int, to_total: Int) -> Int {
+  match self {
+    :all => from_total
+    :lighter => min(from_total, to_total)
+    :exactly(mass) => mass
+  }
+}
+
+pub spec fn Ground.cost(self, from: Bin, to: Bin) -> Int {
+  match self {
+    :custom(cost) => cost(from, to)
+    :line(position) => max(position(from) - position(to), position(to) - position(from))
+    :circle(position, lap) => distance_around(position(from), position(to), lap)
+  }
+}

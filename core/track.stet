@@ -15,11 +15,40 @@ pub fn is_on_track(position: Int, circumference: Circumference?) -> Bool {
 
 // Makes a circle, on which positions that are whole laps apart are the same.
 pub fn Track.circle(from: [Int], to: [Int], circumference: Circumference) -> Track {
+  claim result.from.size == from.size and result.to.size == to.size
+  claim every source in 0..from.size {
+    every target in 0..to.size {
+      result.exact_distance(result.from[source], result.to[target])
+        == distance_around(from[source], to[target], circumference)
+    }
+  }
+
   Track {
     from: from.map(position => position.floor_mod(circumference)),
     to: to.map(position => position.floor_mod(circumference)),
     circumference,
   }
+}
+
+// The shorter of the two ways around a circle.
+pub spec fn distance_around(a: Int, b: Int, circumference: Circumference) -> Int {
+  min((a - b).floor_mod(circumference), (b - a).floor_mod(circumference))
+}
+
+proof fn laps_do_not_matter(a: Int, b: Int, lap: Circumference) {
+  about distance_around(a, b, lap)
+  spec direct = max(a.floor_mod(lap) - b.floor_mod(lap), b.floor_mod(lap) - a.floor_mod(lap))
+
+  claim distance_around(a, b, lap) == min(direct, lap - direct)
+
+  difference_of_remainders(a, b, lap)
+  difference_of_remainders(b, a, lap)
+}
+
+proof fn difference_of_remainders(a: Int, b: Int, lap: Circumference) {
+  spec difference = a.floor_mod(lap) - b.floor_mod(lap)
+
+  claim (a - b).floor_mod(lap) == if difference < 0 { difference + lap } else { difference }
 }
 
 pub inline fn Track.distance(self, a: Int, b: Int) -> u64 {
