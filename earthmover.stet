@@ -5,7 +5,7 @@ pub module
 import ./core/bounds
 import ./core/comparison { problem_of }
 import ./core/histogram
-import ./core/problem
+import ./core/plans { plan_of }
 import ./core/ranking { rank }
 import ./core/solver { solve }
 import ./core/track
@@ -17,8 +17,8 @@ pub type Ground<Bin> = comparison.Ground<Bin>
 pub type Circumference = track.Circumference
 pub type Amount = comparison.Amount
 pub type CompareError = comparison.CompareError
-pub type Move<Bin> = problem.Move<Bin>
-pub type Plan<Bin> = solver.Plan<Bin>
+pub type Move<Bin> = plans.Move<Bin>
+pub type Plan<Bin> = plans.Plan<Bin>
 pub type Neighbor<Bin> = ranking.Neighbor<Bin>
 pub type Ranking<Bin> = ranking.Ranking<Bin>
 
@@ -49,7 +49,8 @@ pub fn plan<Bin: Owned + Copy>(
   ground: Ground<Bin>,
   amount: Amount = :all,
 ) -> Plan<Bin> fails CompareError {
-  with_bins(solve(problem_of(from, to, ground, amount)), from.bins, to.bins)
+  problem = problem_of(from, to, ground, amount)
+  plan_of(solve(problem), problem, from, to)
 }
 
 // Returns a number that's never above the distance, in a fraction of the time that `plan` takes.
@@ -84,15 +85,4 @@ pub fn nearest<Bin: Owned + Copy>(
   rank(lower_bounds, count, index => plan(query, candidates[index], ground, amount) catch _ {
     panic("a candidate that has a bound has a plan")
   })
-}
-
-// Replaces the indexes in a plan with the bins that they stand for.
-fn with_bins<Bin: Owned + Copy>(indexed: Plan<Size>, sources: [Bin], targets: [Bin]) -> Plan<Bin> {
-  moves = indexed.moves.map(move => Move {
-    from: sources[move.from],
-    to: targets[move.to],
-    mass: move.mass,
-  })
-
-  Plan { distance: indexed.distance, moves }
 }

@@ -6,7 +6,7 @@ part of heights
 // every discount claimed in full.
 proof fn weak_duality(
   problem: Problem,
-  moves: [Move<Size>],
+  moves: [IndexMove],
   drop: Int,
   source_discounts: [i128],
   target_discounts: [i128],
@@ -32,7 +32,7 @@ proof fn weak_duality(
 
 proof fn charges_are_covered(
   problem: Problem,
-  moves: [Move<Size>],
+  moves: [IndexMove],
   drop: Int,
   source_discounts: [i128],
   target_discounts: [i128],
@@ -58,8 +58,8 @@ proof fn charges_are_covered(
 
 // Moves that stay within each bin's mass can't claim more than that mass's discounts.
 proof fn discounts_are_limited(
-  moves: [Move<Size>],
-  bin_of: fn(Move<Size>) -> Int,
+  moves: [IndexMove],
+  bin_of: fn(IndexMove) -> Int,
   discounts: [i128],
   masses: [Mass],
 ) {
@@ -80,8 +80,8 @@ proof fn discounts_are_limited(
 }
 
 proof fn one_more_bin(
-  moves: [Move<Size>],
-  bin_of: fn(Move<Size>) -> Int,
+  moves: [IndexMove],
+  bin_of: fn(IndexMove) -> Int,
   discounts: [i128],
   bin: Int,
 ) {

@@ -7,7 +7,7 @@
 part duality
 
 import ./histogram { Mass }
-import ./problem { Move, Problem }
+import ./problem { IndexMove, Problem }
 
 // A height for each source, and one for each target.
 pub data Heights { from: List<i128>, to: List<i128> }
@@ -22,7 +22,7 @@ pub spec fn Heights.is_fair(self, problem: Problem) -> Bool {
 
 // No plan for the problem costs less than `work`.
 pub spec fn is_lower_bound(work: Int, problem: Problem) -> Bool {
-  every moves: List<Move<Size>> {
+  every moves: List<IndexMove> {
     if problem.allows(moves) { work <= problem.work(moves) }
   }
 }
@@ -56,7 +56,7 @@ pub fn Heights.least_work(self, problem: Problem) -> i128 {
   // the bottom. No discount has to exceed the drop, and that keeps each total within an i128.
   source_discounts = @from.map(height => (top - height).clamp(0, drop))
   target_discounts = @to.map(height => (height - bottom).clamp(0, drop))
-  prove every moves: List<Move<Size>> {
+  prove every moves: List<IndexMove> {
     if problem.allows(moves) {
       problem.required * drop
           - weighted(source_discounts, problem.supply)

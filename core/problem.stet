@@ -4,7 +4,7 @@
 import ./histogram { Mass }
 import ./track { Track }
 
-pub data Move<Bin> { from: Bin, to: Bin, mass: Mass }
+pub data IndexMove { from: Size, to: Size, mass: Mass }
 
 // The cost of moving one unit. A table has a row for each source, and a column for each target.
 pub type Costs = by_table(List<List<u64>>) | by_track(Track)
@@ -34,7 +34,7 @@ pub inline fn Problem.cost(self, from: Size, to: Size) -> u64 {
 }
 
 // Returns what the moves cost, or none if they break a rule.
-pub fn Problem.checked_work(self, moves: [Move<Size>]) -> i128? {
+pub fn Problem.checked_work(self, moves: [IndexMove]) -> i128? {
   claim (result is not none) == @allows(moves)
   claim if result is some(work) { work == @work(moves) }
 
@@ -67,26 +67,26 @@ pub fn Problem.checked_work(self, moves: [Move<Size>]) -> i128? {
 }
 
 // The moves carry exactly the required mass, and no bin gives or gets more than its own.
-pub spec fn Problem.allows(self, moves: [Move<Size>]) -> Bool {
+pub spec fn Problem.allows(self, moves: [IndexMove]) -> Bool {
   @has_bins_of(moves)
     and moves.sum(move => move.mass) == @required
     and (every from in 0..@supply.size { taken_from(moves, from) <= @supply[from] })
     and (every to in 0..@demand.size { brought_to(moves, to) <= @demand[to] })
 }
 
-pub spec fn Problem.has_bins_of(self, moves: [Move<Size>]) -> Bool {
+pub spec fn Problem.has_bins_of(self, moves: [IndexMove]) -> Bool {
   every move in moves { move.from < @supply.size and move.to < @demand.size }
 }
 
-pub spec fn taken_from(moves: [Move<Size>], from: Int) -> Int {
+pub spec fn taken_from(moves: [IndexMove], from: Int) -> Int {
   moves.sum(move => if move.from == from { move.mass } else { 0 })
 }
 
-pub spec fn brought_to(moves: [Move<Size>], to: Int) -> Int {
+pub spec fn brought_to(moves: [IndexMove], to: Int) -> Int {
   moves.sum(move => if move.to == to { move.mass } else { 0 })
 }
 
-pub spec fn Problem.work(self, moves: [Move<Size>]) -> Int {
+pub spec fn Problem.work(self, moves: [IndexMove]) -> Int {
   moves.sum(move => move.mass * @unit_cost(move.from, move.to))
 }
 

@@ -2,8 +2,8 @@ fn two_by_two(required: Int) -> Problem {
   Problem { supply: [3, 2], demand: [1, 4], required, costs: :by_table([[0, 10], [5, 7]]) }
 }
 
-fn moves_of(rows: [(Size, Size, Mass)]) -> List<Move<Size>> {
-  rows.map(((from, to, mass)) => Move { from, to, mass })
+fn moves_of(rows: [(Size, Size, Mass)]) -> List<IndexMove> {
+  rows.map(((from, to, mass)) => IndexMove { from, to, mass })
 }
 
 test "a plan costs each move's mass times its unit cost" {

@@ -1,6 +1,6 @@
 // Finds the nearest candidates, and solves as few of the others as their bounds allow.
 
-import ./solver { Plan }
+import ./plans { Plan }
 
 // A candidate, by its index in the collection, and the plan that moves the query onto it.
 pub data Neighbor<Bin> { index: Size, plan: Plan<Bin> }

@@ -2,7 +2,7 @@
 
 import ./heights { Heights }
 import ./histogram { Mass }
-import ./problem { Costs, Move, Problem }
+import ./problem { Costs, IndexMove, Problem }
 import ./track { Track }
 import ./tree { Tree }
 
@@ -20,13 +20,13 @@ type Scan {
 }
 
 // Returns the cheapest moves, and heights that show it.
-pub fn propose(problem: Problem) -> (List<Move<Size>>, Heights) {
+pub fn propose(problem: Problem) -> (List<IndexMove>, Heights) {
   if problem.supply.size >= problem.demand.size { return optimize(problem) }
 
   // The tree is quickest with few targets, so this solves the problem backward.
   (moves, heights) = optimize(reversed(problem))
   (
-    moves.map(move => Move { from: move.to, to: move.from, mass: move.mass }),
+    moves.map(move => IndexMove { from: move.to, to: move.from, mass: move.mass }),
     Heights { from: heights.to.map(height => -height), to: heights.from.map(height => -height) },
   )
 }
@@ -43,7 +43,7 @@ fn reversed(problem: Problem) -> Problem {
 
 // The method needs all of the mass to move. So in a partial match, an extra source fills the room
 // that the targets have left over, and an extra target takes the mass that stays behind.
-fn optimize(problem: Problem) -> (List<Move<Size>>, Heights) {
+fn optimize(problem: Problem) -> (List<IndexMove>, Heights) {
   supply = with_extra(problem.supply, problem.demand.sum() - problem.required)
   demand = with_extra(problem.demand, problem.supply.sum() - problem.required)
   var tree = Tree.new(supply, demand)
@@ -52,12 +52,12 @@ fn optimize(problem: Problem) -> (List<Move<Size>>, Heights) {
     tree.pivot(from, supply.size + to, cost_with_extras(problem, from, to))
   }
 
-  var moves = List<Move<Size>>()
+  var moves = List<IndexMove>()
   for node in 0..supply.size + demand.size {
     (from, target, mass) = tree.shipment(node) else continue
     to = target - supply.size
     if from < problem.supply.size and to < problem.demand.size {
-      moves.push(Move { from, to, mass })
+      moves.push(IndexMove { from, to, mass })
     }
   }
 

@@ -1,20 +1,19 @@
 // Solves a transport problem. Fast code proposes the moves, and proved checks decide.
 
 import ./heights { is_lower_bound }
-import ./problem { Move, Problem }
+import ./problem { IndexMove, Problem }
 import ./simplex
 import ./sweep
 
-// The moves that reshape one histogram into another, and what they cost in all.
-pub data Plan<Bin> { distance: i128, moves: List<Move<Bin>> }
+pub data Solution { distance: i128, moves: List<IndexMove> }
 
-pub spec fn is_cheapest(plan: Plan<Size>, problem: Problem) -> Bool {
-  problem.allows(plan.moves)
-    and plan.distance == problem.work(plan.moves)
-    and is_lower_bound(plan.distance, problem)
+pub spec fn is_cheapest(solution: Solution, problem: Problem) -> Bool {
+  problem.allows(solution.moves)
+    and solution.distance == problem.work(solution.moves)
+    and is_lower_bound(solution.distance, problem)
 }
 
-pub fn solve(problem: Problem) -> Plan<Size> {
+pub fn solve(problem: Problem) -> Solution {
   claim is_cheapest(result, problem)
 
   (proposed, heights) = match problem.costs {
@@ -28,5 +27,5 @@ pub fn solve(problem: Problem) -> Plan<Size> {
     panic("the solver's heights don't show that its moves are the cheapest")
   }
 
-  Plan { distance, moves }
+  Solution { distance, moves }
 }

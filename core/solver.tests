@@ -9,7 +9,8 @@ fn whole(supply: [Mass], demand: [Mass], costs: [List<u64>]) -> Problem {
 test "the cheapest plan may pass over the cheapest move" {
   plan = solve(whole([1, 1], [1, 1], [[1, 2], [2, 100]]))
   expect plan.distance == 4
-  expect plan.moves == [Move { from: 0, to: 1, mass: 1 }, Move { from: 1, to: 0, mass: 1 }]
+  expect plan.moves
+    == [IndexMove { from: 0, to: 1, mass: 1 }, IndexMove { from: 1, to: 0, mass: 1 }]
 }
 
 test "a textbook problem" {
@@ -18,7 +19,7 @@ test "a textbook problem" {
 }
 
 test "no bins need no moves" {
-  expect solve(whole([], [], [])) == Plan { distance: 0, moves: [] }
+  expect solve(whole([], [], [])) == Solution { distance: 0, moves: [] }
 }
 
 test "the largest mass can move at the largest cost" {

@@ -1,14 +1,14 @@
 // The shortcut for moving all of the mass along a track, which takes a sort and a few passes.
 
 import ./heights { Heights }
-import ./problem { Move, Problem }
+import ./problem { IndexMove, Problem }
 import ./track { Stop, Track }
 
 // The stretch of track from one stop to the next, and the mass that goes forward along it.
 type Leg { length: i128, flow: Int }
 
 // Returns the cheapest moves, and heights that show it.
-pub fn propose(problem: Problem, track: Track) -> (List<Move<Size>>, Heights) {
+pub fn propose(problem: Problem, track: Track) -> (List<IndexMove>, Heights) {
   require problem.moves_everything()
 
   var stops = track.stops()
@@ -56,16 +56,16 @@ fn median_leg(legs: [Leg]) -> Size {
 
 // On a line, no unit gains by overtaking another. So the first unit goes to the first place, the
 // second to the second, and so on.
-fn match_in_order(problem: Problem, stops: [Stop]) -> List<Move<Size>> {
+fn match_in_order(problem: Problem, stops: [Stop]) -> List<IndexMove> {
   targets = stops.filter(stop => not stop.is_source)
-  var moves = List<Move<Size>>(), next = 0, filled = 0
+  var moves = List<IndexMove>(), next = 0, filled = 0
   for stop in stops {
     if not stop.is_source { continue }
     var left: Int = problem.supply[stop.bin]
     while left > 0 {
       to = targets[next].bin
       mass = min(left, problem.demand[to] - filled)
-      moves.push(Move { from: stop.bin, to, mass })
+      moves.push(IndexMove { from: stop.bin, to, mass })
       left -= mass
       filled += mass
       if filled == problem.demand[to] { (next, filled) = (next + 1, 0) }

@@ -68,7 +68,8 @@ pub fn is_honest(
   total(taken) == required
     and taken.all(((bin, _)) => mass_at(taken, bin) <= mass_at(from, bin))
     and brought.all(((bin, _)) => mass_at(brought, bin) <= mass_at(to, bin))
-    and plan.distance == plan.moves.sum(move => i128(move.mass) * cost(move.from, move.to))
+    and plan.moves.all(move => move.work == i128(move.mass) * cost(move.from, move.to))
+    and plan.distance == plan.moves.sum(move => move.work)
 }
 
 fn mass_at(piles: [(Int, Int)], bin: Int) -> Int { total(piles.filter(pile => pile.0 == bin)) }

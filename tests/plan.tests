@@ -22,9 +22,9 @@ test "moves name the caller's own bins" {
   from = Histogram<Text>.of([("fig", 1), ("kiwi", 0), ("banana", 2)])
   to = Histogram<Text>.of([("apricot", 1), ("pear", 2)])
   expect plan(from, to, :custom(length_gap)).moves == [
-    Move { from: "fig", to: "pear", mass: 1 },
-    Move { from: "banana", to: "apricot", mass: 1 },
-    Move { from: "banana", to: "pear", mass: 1 },
+    Move { from: "fig", to: "pear", mass: 1, work: 1 },
+    Move { from: "banana", to: "apricot", mass: 1, work: 1 },
+    Move { from: "banana", to: "pear", mass: 1, work: 2 },
   ]
 }
 
@@ -56,7 +56,7 @@ test "a plan is honest and the cheapest, for any cost" (
 test "a light histogram is matched with the nearest part of a heavy one" {
   (light, heavy) = (from_counts([0, 0, 2]), from_counts([9, 0, 1, 9]))
   expect plan(light, heavy, :custom(squared_gap), :lighter).moves
-    == [Move { from: 2, to: 2, mass: 1 }, Move { from: 2, to: 3, mass: 1 }]
+    == [Move { from: 2, to: 2, mass: 1, work: 0 }, Move { from: 2, to: 3, mass: 1, work: 1 }]
   expect plan(heavy, light, :custom(squared_gap), :lighter).distance == 1
   expect plan(from_counts([]), heavy, :custom(squared_gap), :lighter).moves == []
 }
@@ -65,7 +65,7 @@ test "an exact amount leaves the outliers behind, and moves no more even where t
   (from, to) = (from_counts([4, 0, 0, 1]), from_counts([4, 1]))
   expect plan(from, to, :custom(squared_gap), :exactly(4)).distance == 0
   expect plan(from, to, :custom(squared_gap), :exactly(3)).moves
-    == [Move { from: 0, to: 0, mass: 3 }]
+    == [Move { from: 0, to: 0, mass: 3, work: 0 }]
 }
 
 test "an amount that's negative or isn't there is refused" {

@@ -20,8 +20,10 @@ test "on a line, shifting everything costs the mass times the shift" {
 test "bins of any type can have positions" {
   from = Histogram<Text>.of([("banana", 1), ("fig", 1)])
   to = Histogram<Text>.of([("pear", 1), ("apricot", 1)])
-  expect plan(from, to, :line(length)).moves
-    == [Move { from: "banana", to: "apricot", mass: 1 }, Move { from: "fig", to: "pear", mass: 1 }]
+  expect plan(from, to, :line(length)).moves == [
+    Move { from: "banana", to: "apricot", mass: 1, work: 1 },
+    Move { from: "fig", to: "pear", mass: 1, work: 1 },
+  ]
 }
 
 test "the largest mass can cross the whole line" {
