@@ -3,7 +3,8 @@
 pub module
 
 import ./core/bounds
-import ./core/comparison { problem_of }
+import ./core/comparison { can_compare, problem_of }
+import ./core/heights { is_lower_bound }
 import ./core/histogram
 import ./core/plans { plan_of }
 import ./core/ranking { rank }
@@ -49,6 +50,31 @@ pub fn plan<Bin: Owned + Copy>(
   ground: Ground<Bin>,
   amount: Amount = :all,
 ) -> Plan<Bin> fails CompareError {
+  claim fails == not can_compare(from, to, ground, amount)
+
+  // It moves exactly the required mass.
+  claim if succeeds {
+    result.moves.sum(move => move.mass) == amount.mass(from.total, to.total)
+  }
+
+  // No bin gives more than it holds, or gets more than `to` has there.
+  claim if succeeds {
+    every bin: Bin {
+      result.taken_from(bin) <= from.mass_at(bin) and result.brought_to(bin) <= to.mass_at(bin)
+    }
+  }
+
+  // Its cost equals the reported distance.
+  claim if succeeds {
+    result.distance == result.moves.sum(move => move.work)
+      and every move in result.moves { move.work == move.mass * ground.cost(move.from, move.to) }
+  }
+
+  // No other plan is cheaper.
+  claim if succeeds {
+    is_lower_bound(result.distance, problem_of(from, to, ground, amount))
+  }
+
   problem = problem_of(from, to, ground, amount)
   plan_of(solve(problem), problem, from, to)
 }
@@ -60,6 +86,9 @@ pub fn lower_bound<Bin: Owned + Copy>(
   ground: Ground<Bin>,
   amount: Amount = :all,
 ) -> i128 fails CompareError {
+  claim fails == not can_compare(from, to, ground, amount)
+  claim if succeeds and plan(from, to, ground, amount) returns found { result <= found.distance }
+
   bounds.lower_bound(problem_of(from, to, ground, amount))
 }
 

@@ -57,7 +57,7 @@ proof fn charges_are_covered(
 }
 
 // Moves that stay within each bin's mass can't claim more than that mass's discounts.
-proof fn discounts_are_limited(
+pub proof fn discounts_are_limited(
   moves: [IndexMove],
   bin_of: fn(IndexMove) -> Int,
   discounts: [i128],

@@ -36,3 +36,7 @@ pub fn Histogram.of(pairs: [(Bin, Int)]) -> Histogram<Bin> fails HistogramError 
   total = Int.of(filled.sum(pair => i128(pair.1))) else fail :total_too_large
   Histogram { bins: filled.map(pair => pair.0), masses: filled.map(pair => Mass(pair.1)), total }
 }
+
+pub spec fn Histogram.mass_at(self, bin: Bin) -> Int {
+  range_list(0, @bins.size).sum(at => if identical(@bins[at], bin) { @masses[at] } else { 0 })
+}

@@ -1,7 +1,8 @@
 // A solution as the caller sees it, with bins in place of their indexes.
 
+import ./heights { discounts_are_limited }
 import ./histogram { Histogram, Mass }
-import ./problem { Problem }
+import ./problem { IndexMove, Problem }
 import ./solver { Solution }
 
 // `work` is the mass times the cost of moving one unit between the two bins.
@@ -16,6 +17,27 @@ pub fn plan_of<Bin: Owned + Copy>(
   from: Histogram<Bin>,
   to: Histogram<Bin>,
 ) -> Plan<Bin> {
+  proved require problem.supply == from.masses, problem.demand == to.masses
+  proved require problem.allows(solution.moves)
+
+  claim result.distance == solution.distance
+  claim result.moves.sum(move => move.work) == problem.work(solution.moves)
+  claim result.moves.sum(move => move.mass) == problem.required
+  claim result.moves.size == solution.moves.size
+  claim every at, move in solution.moves {
+    identical(result.moves[at].from, from.bins[move.from])
+      and identical(result.moves[at].to, to.bins[move.to])
+      and result.moves[at].work == result.moves[at].mass * problem.unit_cost(move.from, move.to)
+  }
+
+  claim every bin: Bin { result.taken_from(bin) <= from.mass_at(bin) } by {
+    listings_add_up(solution.moves, move => move.from, from, bin)
+  }
+
+  claim every bin: Bin { result.brought_to(bin) <= to.mass_at(bin) } by {
+    listings_add_up(solution.moves, move => move.to, to, bin)
+  }
+
   moves = solution.moves.map(move => Move {
     from: from.bins[move.from],
     to: to.bins[move.to],
@@ -24,4 +46,35 @@ pub fn plan_of<Bin: Owned + Copy>(
   })
 
   Plan { distance: solution.distance, moves }
+}
+
+pub spec fn Plan.taken_from(self, bin: Bin) -> Int {
+  @moves.sum(move => if identical(move.from, bin) { move.mass } else { 0 })
+}
+
+pub spec fn Plan.brought_to(self, bin: Bin) -> Int {
+  @moves.sum(move => if identical(move.to, bin) { move.mass } else { 0 })
+}
+
+// A bin may be listed more than once. Moves that stay within each listing stay within their total.
+proof fn listings_add_up<Bin: Owned + Copy>(
+  moves: [IndexMove],
+  index_of: fn(IndexMove) -> Int,
+  histogram: Histogram<Bin>,
+  bin: Bin,
+) {
+  require every move in moves { 0 <= index_of(move) < histogram.bins.size }
+  require every index in 0..histogram.masses.size {
+    moves.sum(move => if index_of(move) == index { move.mass } else { 0 })
+      <= histogram.masses[index]
+  }
+
+  claim moves.sum(move => if identical(histogram.bins[index_of(move)], bin) {
+    move.mass
+  } else {
+    0
+  }) <= histogram.mass_at(bin)
+
+  weights = histogram.bins.map(each => if identical(each, bin) { i128(1) } else { i128(0) })
+  discounts_are_limited(moves, index_of, weights, histogram.masses)
 }
