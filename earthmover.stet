@@ -7,7 +7,7 @@ import ./core/comparison { can_compare, problem_of }
 import ./core/heights { is_lower_bound }
 import ./core/histogram
 import ./core/plans { plan_of }
-import ./core/ranking { rank }
+import ./core/ranking { all_precede, is_in_order, is_listed, rank }
 import ./core/solver { solve }
 import ./core/track
 
@@ -102,8 +102,40 @@ pub fn nearest<Bin: Owned + Copy>(
   ground: Ground<Bin>,
   amount: Amount = :all,
 ) -> Ranking<Bin> fails CandidateError {
+  claim fails == any candidate in candidates { not can_compare(query, candidate, ground, amount) }
+  claim if succeeds {
+    result.neighbors.size == min(count, candidates.size) and is_in_order(result.neighbors)
+  }
+
+  // Each neighbor has the plan that `plan` gives for it.
+  claim if succeeds {
+    every neighbor in result.neighbors {
+      neighbor.index < candidates.size
+        and if plan(query, candidates[neighbor.index], ground, amount) returns found {
+          identical(neighbor.plan, found)
+        }
+    }
+  }
+
+  // No candidate that's left out would have ranked ahead of a neighbor.
+  claim if succeeds {
+    every index, candidate in candidates {
+      if not is_listed(result.neighbors, index)
+          and plan(query, candidate, ground, amount) returns found {
+        all_precede(result.neighbors, found.distance, index)
+      }
+    }
+  }
+
   var lower_bounds = List<i128>()
   for index, candidate in candidates {
+    invariant lower_bounds.size == index
+    invariant every done in 0..index {
+      if plan(query, candidates[done], ground, amount) returns found {
+        lower_bounds[done] <= found.distance
+      }
+    }
+
     bound = lower_bound(query, candidate, ground, amount) catch reason {
       fail CandidateError { index, reason }
     }
@@ -111,7 +143,12 @@ pub fn nearest<Bin: Owned + Copy>(
     lower_bounds.push(bound)
   }
 
-  rank(lower_bounds, count, index => plan(query, candidates[index], ground, amount) catch _ {
-    panic("a candidate that has a bound has a plan")
-  })
+  rank(
+    candidates,
+    lower_bounds,
+    count,
+    candidate => plan(query, candidate, ground, amount) catch _ {
+      panic("a candidate that has a bound has a plan")
+    },
+  )
 }

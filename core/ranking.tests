@@ -3,8 +3,8 @@ type Small = Int where 0 <= it <= 3
 // Each candidate is a bound, and how far its distance is above that.
 fn ranked(candidates: [(Small, Small)], count: Size) -> Ranking<Int> {
   bounds = candidates.map(candidate => i128(candidate.0))
-  rank(bounds, count, index => Plan<Int> {
-    distance: bounds[index] + candidates[index].1,
+  rank(candidates, bounds, count, ((bound, excess)) => Plan<Int> {
+    distance: Int(bound) + excess,
     moves: [],
   })
 }
