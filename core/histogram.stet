@@ -10,13 +10,14 @@ pub type Histogram<Bin: Owned + Copy> {
 } where bins.size == masses.size and total >= 0
   claim @total == @masses.sum()
 
-pub type HistogramError = negative_mass(Size) | total_too_large
+pub type HistogramError = negative_mass(Size) | total_too_large | nothing_to_scale
 
 HistogramError is Shown {
   fn text(self) -> Text {
     match self {
       :negative_mass(index) => "the mass at index {index} is negative"
       :total_too_large => "the masses add up to more than {Int.max_value()}"
+      :nothing_to_scale => "an empty histogram can't be scaled up"
     }
   }
 }
@@ -35,6 +36,29 @@ pub fn Histogram.of(pairs: [(Bin, Int)]) -> Histogram<Bin> fails HistogramError 
   filled = pairs.filter(pair => pair.1 > 0)
   total = Int.of(filled.sum(pair => i128(pair.1))) else fail :total_too_large
   Histogram { bins: filled.map(pair => pair.0), masses: filled.map(pair => Mass(pair.1)), total }
+}
+
+// Returns the same shape with another total, for comparing histograms of different sizes. Each mass
+// is rounded up or down from its exact share, so a very light bin may become empty.
+pub fn Histogram.scaled_and_rounded(self, total: Int) -> Histogram<Bin> fails HistogramError {
+  require total >= 0
+  claim fails == (@total == 0 and total > 0)
+  claim if succeeds { result.total == total }
+
+  if @total == 0 and total > 0 { fail :nothing_to_scale }
+
+  // What's rounded off one bin is carried to the next, so that none of it is lost.
+  var pairs = List<(Bin, Int)>(), carry: i128 = @total / 2
+  for at, mass in @masses {
+    invariant 0 <= carry < max(@total, 1) and pairs.all(pair => pair.1 >= 0)
+    invariant pairs.sum(pair => pair.1) * @total + carry == @masses[..at].sum() * total + @total / 2
+
+    share = i128(mass) * total + carry
+    pairs.push((@bins[at], Int(share / @total)))
+    carry = share % @total
+  }
+
+  Histogram.of(pairs)
 }
 
 pub spec fn Histogram.mass_at(self, bin: Bin) -> Int {

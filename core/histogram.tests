@@ -13,3 +13,30 @@ test "the total may be any Int, and no more" {
   expect Histogram<Int>.of([(0, Int.max_value() - 1), (1, 1)]).total == Int.max_value()
   expect Histogram<Int>.of([(0, Int.max_value()), (1, 1)]) fails :total_too_large
 }
+
+test "scaling keeps the shape, and rounds to reach the exact total" {
+  thirds = Histogram<Int>.of([(0, 7), (1, 7), (2, 7)])
+  expect thirds.scaled_and_rounded(100).masses == [33, 34, 33]
+  expect thirds.scaled_and_rounded(1).bins == [1]
+  expect thirds.scaled_and_rounded(0).bins == []
+  expect thirds.scaled_and_rounded(Int.max_value()).total == Int.max_value()
+}
+
+test "an empty histogram has no shape to scale" {
+  expect Histogram<Int>.of([]).scaled_and_rounded(1) fails :nothing_to_scale
+  expect Histogram<Int>.of([]).scaled_and_rounded(0).total == 0
+}
+
+test "each scaled mass is less than 1 from its exact share" (
+  first: Mass,
+  rest: List<u32>,
+  total: Size,
+) {
+  masses = [first.ceil_div(2)].list() + rest.map(Int)
+  original = Histogram<Int>.of(List.filled_by(masses.size, bin => (Int(bin), masses[bin])))
+  scaled = original.scaled_and_rounded(total)
+  for bin, mass in masses {
+    rounded = if scaled.bins.find(bin) is some(at) { Int(scaled.masses[at]) } else { 0 }
+    expect (i128(rounded) * original.total - i128(mass) * total).abs() < original.total
+  }
+}
