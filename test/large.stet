@@ -1,0 +1,32 @@
+// Runs large inputs whose answers are known.
+
+import earthmover { Histogram, circle, line, nearest, plan }
+
+// One unit in each of `size` bins in a row.
+fn block(start: Int, size: Size) -> Histogram<Int> {
+  Histogram.of(List.filled_by(size, at => (start + at, 1)))
+}
+
+fn squared_gap(from: Int, to: Int) -> Int { (from - to) * (from - to) }
+
+fn check(name: Str, found: i128, expected: i128) {
+  if found != expected { panic("{name}: expected {expected}, but got {found}") }
+}
+
+fn main() {
+  (long, shifted) = (block(0, 1_000_000), block(3, 1_000_000))
+  check("line", plan(long, shifted, line()).distance, 3_000_000)
+
+  // The first three units go backward, into the three bins that were empty.
+  check("circle", plan(long, shifted, circle(1_000_003)).distance, 9)
+
+  check("custom", plan(block(0, 1000), block(3, 1000), :custom(squared_gap)).distance, 9000)
+
+  // 500 units stay where they are, and the other 10 go 501, 503 and so on up to 519.
+  check("partial", plan(block(0, 1000), block(500, 1000), line(), :exactly(510)).distance, 5100)
+
+  candidates = List.filled_by(100_000, start => block(start, 8))
+  ranking = nearest(block(70_000, 8), candidates, 3, line())
+  for at, index in [70_000, 69_999, 70_001] { check("search", ranking.neighbors[at].index, index) }
+  check("skipped", ranking.skipped, 99_997)
+}
