@@ -12,3 +12,15 @@
 4. No other plan is cheaper, whether or not a shortcut found this one.
 5. A lower bound is never above the distance.
 6. Skipping by bounds never changes which neighbors are returned, or their order.
+
+## Other rules
+- A histogram's masses can't be negative, and their total has to fit in an Int.
+- A histogram leaves out its empty bins, and a cost or a position is never asked for one.
+- A bin that's listed twice holds both masses, and each listing gets its own moves.
+- Mass that stays in its bin is listed as a move too, and is charged whatever the ground says.
+- Moves are in the order of their source bins and then their targets, as the histograms list them. If several plans are cheapest, the same input always gives the same one.
+- On a circle, positions that are whole laps apart are the same place.
+- In a search, mass moves from the query to the candidate, which matters if the cost isn't symmetric.
+- A search fails on the first candidate that can't be compared, even one that would have been skipped, and even if the count is 0.
+- A search for more neighbors than there are candidates returns them all.
+- An empty histogram can only be scaled to a total of 0.

@@ -1,2 +1,84 @@
 # earthmover
-A Stet package that ranks histograms by the earth mover's distance: the least work that reshapes one into another.
+A Stet package that compares histograms by the earth mover's distance: the least work that reshapes one into another. Unlike a bin-by-bin comparison, it treats a small shift as a small change. It also finds a query's nearest neighbors in a collection, each with its plan of moves.
+
+Add it to a program with `stet add PATH/TO/THIS/FOLDER local/earthmover`.
+
+```stet
+import local/earthmover { Histogram, from_counts, line, nearest, plan }
+
+fn travel_cost(from: Text, to: Text) -> Int { if from == to { 0 } else { 7 } }
+
+fn main() {
+  // Which two candidates are most like the query? The bins are 0, 1, 2 and 3 on a line.
+  query = from_counts([4, 2, 0, 0])
+  candidates = [from_counts([0, 0, 0, 6]), from_counts([0, 4, 2, 0]), from_counts([3, 3, 0, 0])]
+  for neighbor in nearest(query, candidates, 2, line()).neighbors {
+    Console.print("candidate {neighbor.index} is at {neighbor.plan.distance}")  // 2 at 1, 1 at 6
+  }
+
+  // Bins can have any type, costs can be your own, and only part of the mass has to move.
+  stock = Histogram<Text>.of([("Oslo", 5), ("Rome", 9)])
+  orders = Histogram<Text>.of([("Oslo", 8)])
+  for move in plan(stock, orders, :custom(travel_cost), :lighter).moves {
+    Console.print("{move.mass} from {move.from} to {move.to} costs {move.work}")  // 5 for 0, 3 for 21
+  }
+}
+```
+demo/main.stet is a longer example.
+
+## Calls
+| Call | What it gives |
+|-|-|
+| `Histogram.of(pairs)`, `from_counts(counts)` | A histogram, from pairs of a bin and its mass, or from the masses of bins 0, 1, 2 and so on |
+| `histogram.scaled_and_rounded(total)` | The same shape with another total, for comparing histograms of different sizes |
+| `plan(from, to, ground, amount)` | The `distance`, and the `moves`, each with its `from`, `to`, `mass` and `work` |
+| `lower_bound(from, to, ground, amount)` | A quick number that's never above the distance |
+| `nearest(query, candidates, count, ground, amount)` | The `neighbors`, each with its `index` and `plan`, and how many candidates were `skipped` |
+
+Neighbors come nearest first, and ties go to the earlier candidate. Distances are exact, as `i128`s.
+
+The **ground** says what it costs to move one unit. It takes a named function and not a closure, so to pass it more, write `:custom(fare(_, _, prices))`.
+
+| Ground | The cost |
+|-|-|
+| `:custom(cost)` | `cost(from, to)`, which is any Int from 0 up. It needn't be symmetric, or obey the triangle inequality |
+| `:line(position)`, or `line()` for Int bins | The gap between the bins' positions |
+| `:circle(position, circumference)`, or `circle(circumference)` for Int bins | The same, by the shorter way around, as for hours or hues |
+
+The **amount** says how much mass moves. The distance is the total work, and isn't divided by the amount.
+
+| Amount | What moves |
+|-|-|
+| `:all`, the default | Everything. Unequal totals are refused |
+| `:lighter` | All of the histogram with the smaller total. In a search, that favors light candidates |
+| `:exactly(mass)` | That many units, whichever are cheapest. It's refused if either side has fewer |
+
+## Speed
+Empty bins cost nothing. Moving everything on a line or a circle takes about as long as sorting the bins. Anything else, including a partial match on a line or a circle, uses the network simplex method. Its time grows faster than the number of pairs of bins, and a custom cost keeps 8 to 16 bytes for each pair.
+
+These rough times are from bench/main.stet, on one core.
+
+| Job | Time |
+|-|-|
+| A plan for 1,000,000 bins a side, on a line or a circle | 1 s |
+| A plan for 2,000 bins a side, with a custom cost or a partial match | 1 to 2 s |
+| The 10 nearest of 10,000 histograms of 256 bins, on a line | 70 ms, with 97% skipped |
+| The 10 nearest of 2,000 pictures of 8 by 8, by city-block cost | 50 ms, with 99% skipped |
+| The same, by squared distance | 280 ms, with 44% skipped |
+
+The bounds see a shift best. They skip little if the histograms only differ in shape, and they still call a custom cost for every pair of bins.
+
+## What's proved
+- A lower bound is never above the distance.
+- Skipping never changes the neighbors. A search returns the candidates, the order and the plans that calling `plan` on every candidate and sorting would.
+- A comparison is refused exactly when the amount doesn't suit the totals, or a move between two bins that hold mass has a negative cost. A search is refused exactly when one of its comparisons would be.
+
+**Checked on every call.** The solvers aren't proved, but each plan goes through a check before it's returned, and a plan that failed would cause a panic. It's proved that a plan which passes:
+- moves exactly the required mass;
+- never takes more from a bin than it holds, or brings a bin more than the target has there;
+- costs exactly the reported distance;
+- is the cheapest there is.
+
+The proofs are checked for Int bins with any cost or position function, and for the demo's and the benchmark's bins. They cover the calls that return.
+
+**Only tested:** that the solvers finish and pass that check, that no arithmetic overflows even at the largest masses and costs, that the bounds are tight enough to skip anything, the count of skipped candidates, and that scaling keeps each bin within 1 of its exact share. Distances are compared with an exhaustive search and with a minimum cost flow.
