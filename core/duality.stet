@@ -51,8 +51,6 @@ proof fn charges_are_covered(
 
   if moves.last() is some(move) {
     charges_are_covered(problem, moves[..moves.size - 1], drop, source_discounts, target_discounts)
-    prove move.mass * (drop - source_discounts[move.from] - target_discounts[move.to])
-      <= move.mass * problem.unit_cost(move.from, move.to)
   }
 }
 

@@ -41,7 +41,6 @@ pub fn Problem.checked_work(self, moves: [IndexMove]) -> i128? {
   var taken = List.filled(@supply.size, 0), brought = List.filled(@demand.size, 0)
   var moved = 0, work: i128 = 0
   for at, move in moves {
-    invariant taken.size == @supply.size and brought.size == @demand.size
     invariant every from in 0..taken.size {
       taken[from] == taken_from(moves[..at], from) and 0 <= taken[from] <= @supply[from]
     }
@@ -51,7 +50,6 @@ pub fn Problem.checked_work(self, moves: [IndexMove]) -> i128? {
     }
 
     invariant moved == moves[..at].sum(done => done.mass) and 0 <= moved <= @required
-    invariant @has_bins_of(moves[..at]) and work == @work(moves[..at])
 
     if move.from >= taken.size or move.to >= brought.size { return none }
     if move.mass > @supply[move.from] - taken[move.from] { return none }

@@ -42,7 +42,6 @@ proof fn laps_do_not_matter(a: Int, b: Int, lap: Circumference) {
   claim distance_around(a, b, lap) == min(direct, lap - direct)
 
   difference_of_remainders(a, b, lap)
-  difference_of_remainders(b, a, lap)
 }
 
 proof fn difference_of_remainders(a: Int, b: Int, lap: Circumference) {
