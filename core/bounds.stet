@@ -15,10 +15,10 @@ pub fn lower_bound(problem: Problem) -> i128 {
   }
 }
 
-// On a line, this is the total mass times the distance between the two means.
+// A line's landmark is at its far end, which gives the total mass times the distance between the
+// two means. A circle has two, a quarter turn apart, since each is blind to a shift across itself.
 fn track_bound(problem: Problem, track: Track) -> i128 {
-  proved require identical(problem.costs, :by_track(track))
-  claim is_lower_bound(result, problem)
+  claim if identical(problem.costs, :by_track(track)) { is_lower_bound(result, problem) }
 
   lap = track.circumference else return landmark_bound(problem, track, Int.min_value())
   max(landmark_bound(problem, track, 0), landmark_bound(problem, track, lap / 4))
@@ -26,9 +26,8 @@ fn track_bound(problem: Problem, track: Track) -> i128 {
 
 // A unit has to travel at least as far as it gets closer to a landmark, or further from it.
 fn landmark_bound(problem: Problem, track: Track, landmark: Int) -> i128 {
-  proved require identical(problem.costs, :by_track(track)),
-    is_on_track(landmark, track.circumference)
-  claim is_lower_bound(result, problem)
+  require is_on_track(landmark, track.circumference)
+  claim if identical(problem.costs, :by_track(track)) { is_lower_bound(result, problem) }
 
   inward = Heights {
     from: track.from.map(position => i128(track.distance(landmark, position))),

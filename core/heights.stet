@@ -42,8 +42,7 @@ pub fn Heights.check_fair(self, problem: Problem) -> Bool {
 // The least total drop of any plan, which takes from the lowest sources and fills the highest
 // targets.
 pub fn Heights.least_work(self, problem: Problem) -> i128 {
-  proved require @is_fair(problem)
-  claim is_lower_bound(result, problem)
+  claim if @is_fair(problem) { is_lower_bound(result, problem) }
 
   if problem.required == 0 { return 0 }
   depths = @to.map(height => -height)
@@ -57,7 +56,7 @@ pub fn Heights.least_work(self, problem: Problem) -> i128 {
   source_discounts = @from.map(height => (top - height).clamp(0, drop))
   target_discounts = @to.map(height => (height - bottom).clamp(0, drop))
   prove every moves: List<IndexMove> {
-    if problem.allows(moves) {
+    if @is_fair(problem) and problem.allows(moves) {
       problem.required * drop
           - weighted(source_discounts, problem.supply)
           - weighted(target_discounts, problem.demand)

@@ -17,12 +17,12 @@ pub fn plan_of<Bin: Owned + Copy>(
   from: Histogram<Bin>,
   to: Histogram<Bin>,
 ) -> Plan<Bin> {
-  proved require problem.supply == from.masses, problem.demand == to.masses
-  proved require problem.allows(solution.moves)
+  spec fits =
+    problem.supply == from.masses and problem.demand == to.masses and problem.allows(solution.moves)
 
   claim result.distance == solution.distance
   claim result.moves.sum(move => move.work) == problem.work(solution.moves)
-  claim result.moves.sum(move => move.mass) == problem.required
+  claim result.moves.sum(move => move.mass) == solution.moves.sum(move => move.mass)
   claim result.moves.size == solution.moves.size
   claim every at, move in solution.moves {
     identical(result.moves[at].from, from.bins[move.from])
@@ -30,11 +30,15 @@ pub fn plan_of<Bin: Owned + Copy>(
       and result.moves[at].work == result.moves[at].mass * problem.unit_cost(move.from, move.to)
   }
 
-  claim every bin: Bin { result.taken_from(bin) <= from.mass_at(bin) } by {
+  claim every bin: Bin {
+    if fits { result.taken_from(bin) <= from.mass_at(bin) }
+  } by {
     listings_add_up(solution.moves, move => move.from, from, bin)
   }
 
-  claim every bin: Bin { result.brought_to(bin) <= to.mass_at(bin) } by {
+  claim every bin: Bin {
+    if fits { result.brought_to(bin) <= to.mass_at(bin) }
+  } by {
     listings_add_up(solution.moves, move => move.to, to, bin)
   }
 

@@ -22,19 +22,21 @@ pub fn rank<Bin: Owned + Copy, Candidate>(
   plan_for: fn(Candidate) -> Plan<Bin>,
 ) -> Ranking<Bin> {
   require bounds.size == candidates.size
-  proved require every index, candidate in candidates {
+  spec are_bounds_true = every index, candidate in candidates {
     if plan_for(candidate) returns found { bounds[index] <= found.distance }
   }
 
   claim result.neighbors.size == min(count, candidates.size)
-  claim is_in_order(result.neighbors)
+  claim if are_bounds_true { is_in_order(result.neighbors) }
   claim every neighbor in result.neighbors {
     neighbor.index < candidates.size
       and if plan_for(candidates[neighbor.index]) returns found { identical(neighbor.plan, found) }
   }
 
   claim every index, candidate in candidates {
-    if not is_listed(result.neighbors, index) and plan_for(candidate) returns found {
+    if are_bounds_true
+        and not is_listed(result.neighbors, index)
+        and plan_for(candidate) returns found {
       all_precede(result.neighbors, found.distance, index)
     }
   }
@@ -45,13 +47,14 @@ pub fn rank<Bin: Owned + Copy, Candidate>(
   while neighbors.size < count {
     invariant is_heap(queue.items(), comes_first)
     invariant neighbors.size <= count and neighbors.size + queue.size == bounds.size
-    invariant is_in_order(neighbors)
+    invariant if are_bounds_true { is_in_order(neighbors) }
     invariant every index in 0..bounds.size {
       entries_for(queue.items(), index) + neighbors.count(neighbor => neighbor.index == index) == 1
     }
 
     invariant every entry in queue.items() {
-      entry.index < bounds.size and all_precede(neighbors, entry.key, entry.index)
+      entry.index < bounds.size
+        and if are_bounds_true { all_precede(neighbors, entry.key, entry.index) }
     }
 
     invariant every entry in queue.items() {
@@ -75,7 +78,6 @@ pub fn rank<Bin: Owned + Copy, Candidate>(
     proof one_entry_more(before, queue.items(), first)
     Entry { index, plan, .. } = take first
     prove entries_for(queue.items(), index) == 0
-    prove every entry in queue.items() { entry.index != index }
     if plan is some(known) {
       neighbors.push(Neighbor { index, plan: known })
     } else {
