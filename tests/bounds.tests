@@ -1,4 +1,6 @@
-import earthmover { Ground, Histogram, circle, from_counts, line, lower_bound, plan }
+import earthmover {
+  Circumference, Ground, Histogram, Mass, circle, from_counts, line, lower_bound, plan,
+}
 import ./model { SmallBin, SmallPiles, erratic_cost, gap, topped_up, total, widened }
 
 // A bound of 0 is always true and never useful, so these tests say where a bound has to be tight.
@@ -41,6 +43,29 @@ test "a bound is never negative or above the distance" (
     for required in 0..=from.total {
       expect 0
         <= lower_bound(from, to, ground, :exactly(required))
+        <= plan(from, to, ground, :exactly(required)).distance
+    }
+  }
+}
+
+type AnyPiles = List<(Int, Mass)> where it.size <= 4
+
+// Makes a histogram with the given total, which may be as large as an Int can be.
+fn with_total(piles: AnyPiles, total: Int) -> Histogram<Int> {
+  shrunk = piles.map(((bin, mass)) => (bin, mass / 5))
+  Histogram.of(shrunk + [(0, 1)]).scaled_and_rounded(total)
+}
+
+test "no positions or masses make a plan or a bound overflow" (
+  a: AnyPiles,
+  b: AnyPiles,
+  total: Mass,
+  lap: Circumference,
+) {
+  (from, to) = (with_total(a, total), with_total(b, total))
+  for ground in [line(), circle(lap)] {
+    for required in [Int(total), total - 1, total / 2] {
+      expect lower_bound(from, to, ground, :exactly(required))
         <= plan(from, to, ground, :exactly(required)).distance
     }
   }
