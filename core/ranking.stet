@@ -47,11 +47,14 @@ pub fn rank<Bin: Owned + Copy, Candidate>(
   while neighbors.size < count {
     invariant is_heap(queue.items(), comes_first)
     invariant neighbors.size <= count and neighbors.size + queue.size == bounds.size
-    invariant if are_bounds_true { is_in_order(neighbors) }
+
+    // Each candidate is in the queue or among the neighbors, just once.
     invariant every index in 0..bounds.size {
       entries_for(queue.items(), index) + neighbors.count(neighbor => neighbor.index == index) == 1
     }
 
+    // The neighbors are in order, and ahead of everything in the queue.
+    invariant if are_bounds_true { is_in_order(neighbors) }
     invariant every entry in queue.items() {
       entry.index < bounds.size
         and if are_bounds_true { all_precede(neighbors, entry.key, entry.index) }
@@ -66,6 +69,7 @@ pub fn rank<Bin: Owned + Copy, Candidate>(
       }
     }
 
+    // A plan stays with the candidate that it was made for.
     invariant every neighbor in neighbors {
       neighbor.index < candidates.size
         and if plan_for(candidates[neighbor.index]) returns found {
