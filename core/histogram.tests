@@ -40,3 +40,45 @@ test "each scaled mass is less than 1 from its exact share" (
     expect (i128(rounded) * original.total - i128(mass) * total).abs() < original.total
   }
 }
+
+// A bin's mass, over all of its listings.
+fn Histogram.held_in<Bin: Owned + Copy + Equal>(self, bin: Bin) -> Int {
+  var held = 0
+  for at, listed in @bins {
+    if listed == bin { held += @masses[at] }
+  }
+
+  held
+}
+
+// One unit for each of the bins in turn, and the same again until there are that many rounds.
+fn in_turn(bins: [Int], rounds: Size) -> Histogram<Int> {
+  Histogram.of(List.filled_by(bins.size * rounds, at => (bins[at % bins.size], 1)))
+}
+
+test "bins that are listed in turn keep their shares" {
+  halves = in_turn([9, 17], 100).scaled_and_rounded(100)
+  expect halves.held_in(9) == 50 and halves.held_in(17) == 50
+
+  thirds = in_turn([0, 1, 2], 100).scaled_and_rounded(100)
+  expect [0, 1, 2].map(bin => thirds.held_in(bin)) == [33, 34, 33]
+}
+
+test "repeated bins needn't be numbers" {
+  drinks = Histogram<Text>.of([("tea", 3), ("coffee", 1), ("tea", 3), ("coffee", 1)])
+  scaled = drinks.scaled_and_rounded(4)
+  expect scaled.held_in("tea") == 3 and scaled.held_in("coffee") == 1
+}
+
+test "bins are rounded in the order in which they first get mass" {
+  listed = Histogram<Int>.of([(0, 0), (1, 1), (0, 1), (1, 1), (0, 1), (1, 1), (0, 1)])
+  scaled = listed.scaled_and_rounded(3)
+  expect scaled.held_in(1) == 2 and scaled.held_in(0) == 1
+}
+
+test "repeated bins scale to their own total, and to nothing" {
+  listed = Histogram<Int>.of([(5, 2), (6, 1), (5, 4)])
+  same = listed.scaled_and_rounded(7)
+  expect same.held_in(5) == 6 and same.held_in(6) == 1
+  expect listed.scaled_and_rounded(0).bins == []
+}

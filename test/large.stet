@@ -13,6 +13,13 @@ fn check(name: Str, found: i128, expected: i128) {
   if found != expected { panic("{name}: expected {expected}, but got {found}") }
 }
 
+// Checks that each of the bins 0 to `size` - 1 holds `mass`, over all of its listings.
+fn check_level(name: Str, histogram: Histogram<Int>, size: Size, mass: Int) {
+  var held = List.filled(size, 0)
+  for at, bin in histogram.bins { held[bin] += histogram.masses[at] }
+  for found in held { check(name, found, mass) }
+}
+
 fn main() {
   (long, shifted) = (block(0, 1_000_000), block(3, 1_000_000))
   check("line", plan(long, shifted, line()).distance, 3_000_000)
@@ -29,4 +36,8 @@ fn main() {
   ranking = nearest(block(70_000, 8), candidates, 3, line())
   for at, index in [70_000, 69_999, 70_001] { check("search", ranking.neighbors[at].index, index) }
   check("skipped", ranking.skipped, 99_997)
+
+  hours = Histogram<Int>.of(List.filled_by(24 * 50_000, at => (at % 24, 1)))
+  check_level("scaled with repeats", hours.scaled_and_rounded(2400), 24, 100)
+  check_level("scaled without repeats", long.scaled_and_rounded(3_000_000), 1_000_000, 3)
 }
