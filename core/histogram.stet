@@ -45,6 +45,13 @@ pub fn Histogram.scaled_and_rounded(self, total: Int) -> Histogram<Bin> fails Hi
   claim fails == (@total == 0 and total > 0)
   claim if succeeds { result.total == total }
 
+  // Each bin's mass, over all of its listings, is less than 1 from its exact share.
+  claim if succeeds and @total > 0 {
+    every bin: Bin {
+      is_near_share(result.mass_at(bin), @mass_at(bin), @total, total)
+    }
+  }
+
   if @total == 0 and total > 0 { fail :nothing_to_scale }
 
   // What's rounded off one bin is carried to the next, so that none of it is lost.
@@ -63,4 +70,9 @@ pub fn Histogram.scaled_and_rounded(self, total: Int) -> Histogram<Bin> fails Hi
 
 pub spec fn Histogram.mass_at(self, bin: Bin) -> Int {
   range_list(0, @bins.size).sum(at => if identical(@bins[at], bin) { @masses[at] } else { 0 })
+}
+
+// `scaled` is less than 1 from the exact value of `mass * total / whole`.
+spec fn is_near_share(scaled: Int, mass: Int, whole: Int, total: Int) -> Bool {
+  -whole < scaled * whole - mass * total < whole
 }

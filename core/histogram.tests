@@ -82,3 +82,46 @@ test "repeated bins scale to their own total, and to nothing" {
   expect same.held_in(5) == 6 and same.held_in(6) == 1
   expect listed.scaled_and_rounded(0).bins == []
 }
+
+// With so few bins, most lists repeat some.
+type FewBins = Int where 0 <= it <= 4
+type AnyTotal = Int where it >= 0
+
+test "however it's listed, a histogram scales as its tally does" (
+  listings: List<(FewBins, u32)>,
+  total: AnyTotal,
+) {
+  pairs = listings.map(((bin, mass)) => (Int(bin), Int(mass)))
+  listed = Histogram<Int>.of(pairs)
+  if listed.total == 0 { return }
+
+  var order = List<Int>()
+  for (bin, mass) in pairs {
+    if mass > 0 { order.push_unique(bin) }
+  }
+
+  tally = Histogram<Int>.of(order.map(bin => (bin, listed.held_in(bin))))
+  (scaled, scaled_tally) = (listed.scaled_and_rounded(total), tally.scaled_and_rounded(total))
+  expect scaled.total == total
+  for bin in 0..=4 {
+    expect scaled.held_in(bin) == scaled_tally.held_in(bin)
+    expect (i128(scaled.held_in(bin)) * listed.total - i128(listed.held_in(bin)) * total).abs()
+      < listed.total
+  }
+}
+
+test "without repeats, each running total is its exact share, rounded half up" (
+  first: Mass,
+  rest: List<u32>,
+  total: Size,
+) {
+  // The bins count down, so that their order isn't the sorted one.
+  masses = [first.ceil_div(2)].list() + rest.map(Int)
+  original = Histogram<Int>.of(List.filled_by(masses.size, at => (-at, masses[at])))
+  scaled = original.scaled_and_rounded(total)
+  var running = 0
+  for at in 0..masses.size {
+    running += scaled.held_in(-at)
+    expect running == masses[..=at].sum().mul_div(total, original.total, :half_up)
+  }
+}
