@@ -12,6 +12,8 @@
 4. No other plan is cheaper, whether or not a shortcut found this one.
 5. A lower bound is never above the distance.
 6. Skipping by bounds never changes which neighbors are returned, or their order.
+7. After scaling, each bin's mass, over all of its listings, is less than 1 from its exact share.
+8. A scaled histogram has exactly the total that was asked for.
 
 ## Other rules
 - A histogram's masses can't be negative, and their total has to fit in an Int.
@@ -23,4 +25,5 @@
 - In a search, mass moves from the query to the candidate, which matters if the cost isn't symmetric.
 - A search fails on the first candidate that can't be compared, even one that would have been skipped, and even if the count is 0.
 - A search for more neighbors than there are candidates returns them all.
+- A scaled histogram lists each bin once, in the order in which the bins first get mass. Each running total in that order is its exact share, rounded to the nearest whole number, and up at a half.
 - An empty histogram can only be scaled to a total of 0.

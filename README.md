@@ -37,6 +37,10 @@ demo/main.stet is a longer example.
 
 Neighbors come nearest first, and ties go to the earlier candidate. Distances are exact, as `i128`s.
 
+A bin that's listed more than once holds all of those masses. **Scaling** adds them up before it rounds, so the answer is the same as for a tally that lists each bin once, in the order in which the bins first get mass.
+
+To find repeats quickly, scaling needs bins that can be a Map's keys: whole numbers, text, and tuples, lists, variants and records of those. Scaling any other bins, such as floats or records that hold one, doesn't compile, even if none repeats. Give those whole-number bins, such as thousandths or indexes into a list, and convert them in your ground. Plans, bounds and searches take bins of any type.
+
 The **ground** says what it costs to move one unit. It takes a named function and not a closure, so to pass it more, write `:custom(fare(_, _, prices))`.
 
 | Ground | The cost |
@@ -72,6 +76,7 @@ The bounds see a shift best. They skip little if the histograms only differ in s
 - A lower bound is never above the distance.
 - Skipping never changes the neighbors. A search returns the candidates, the order and the plans that calling `plan` on every candidate and sorting would.
 - A comparison is refused exactly when the amount doesn't suit the totals, or a move between two bins that hold mass has a negative cost. A search is refused exactly when one of its comparisons would be.
+- A scaled histogram has exactly the total that was asked for, and each bin's mass, over all of its listings, is less than 1 from its exact share.
 
 **Checked on every call.** The solvers aren't proved, but each plan goes through a check before it's returned, and a plan that failed would cause a panic. It's proved that a plan which passes:
 - moves exactly the required mass;
@@ -79,6 +84,6 @@ The bounds see a shift best. They skip little if the histograms only differ in s
 - costs exactly the reported distance;
 - is the cheapest there is.
 
-The proofs are checked for Int bins with any cost or position function, and for the demo's and the benchmark's bins. They cover the calls that return.
+The proofs are checked for Int bins with any cost or position function, and those about comparisons also for the demo's and the benchmark's bins. They cover the calls that return.
 
-**Only tested:** that the solvers finish and pass that check, that no arithmetic overflows even at the largest masses and costs, that the bounds are tight enough to skip anything, the count of skipped candidates, and that scaling keeps each bin within 1 of its exact share. Distances are compared with an exhaustive search and with a minimum cost flow.
+**Only tested:** that the solvers finish and pass that check, that no arithmetic overflows even at the largest masses and costs, that the bounds are tight enough to skip anything, the count of skipped candidates, and which way scaling rounds each bin, including that it agrees with the tally. Distances are compared with an exhaustive search and with a minimum cost flow.

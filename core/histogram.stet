@@ -1,5 +1,7 @@
 // Whole-number masses on bins of any type.
 
+part listings
+
 pub type Mass = Int where it >= 1
 
 // Only the bins that hold something are kept, so empty ones cost no time in a comparison.
@@ -31,6 +33,14 @@ pub fn Histogram.of(pairs: [(Bin, Int)]) -> Histogram<Bin> fails HistogramError 
       and result.masses == pairs.filter(pair => pair.1 > 0).map(pair => pair.1)
   }
 
+  claim every bin: Bin {
+    if succeeds { result.mass_at(bin) == mass_in(pairs, bin) }
+  } by {
+    spec filled = pairs.filter(pair => pair.1 > 0)
+    same_listings(result, filled, filled.size, bin)
+    prove mass_in(filled, bin) == mass_in(pairs, bin)
+  }
+
   if pairs.find_where(pair => pair.1 < 0) is some(index) { fail :negative_mass(index) }
 
   filled = pairs.filter(pair => pair.1 > 0)
@@ -38,9 +48,11 @@ pub fn Histogram.of(pairs: [(Bin, Int)]) -> Histogram<Bin> fails HistogramError 
   Histogram { bins: filled.map(pair => pair.0), masses: filled.map(pair => Mass(pair.1)), total }
 }
 
-// Returns the same shape with another total, for comparing histograms of different sizes. Each mass
-// is rounded up or down from its exact share, so a very light bin may become empty.
-pub fn Histogram.scaled_and_rounded(self, total: Int) -> Histogram<Bin> fails HistogramError {
+// Returns the same shape with another total, for comparing histograms of different sizes. A bin's
+// listings are added up, and that mass is rounded up or down from its exact share, so a very light
+// bin may become empty. A bin has to be a Key, so that its repeats can be found quickly.
+pub fn Histogram.scaled_and_rounded<Bin: Owned + Copy + Key>(self, total: Int) -> Histogram<Bin>
+    fails HistogramError {
   require total >= 0
   claim fails == (@total == 0 and total > 0)
   claim if succeeds { result.total == total }
@@ -55,21 +67,60 @@ pub fn Histogram.scaled_and_rounded(self, total: Int) -> Histogram<Bin> fails Hi
   if @total == 0 and total > 0 { fail :nothing_to_scale }
 
   // What's rounded off one bin is carried to the next, so that none of it is lost.
+  tally = @tally()
   var pairs = List<(Bin, Int)>(), carry: i128 = @total / 2
-  for at, mass in @masses {
+  for at, (bin, mass) in tally {
     invariant 0 <= carry < max(@total, 1) and pairs.all(pair => pair.1 >= 0)
-    invariant pairs.sum(pair => pair.1) * @total + carry == @masses[..at].sum() * total + @total / 2
+    invariant pairs.sum(pair => pair.1) * @total + carry
+      == tally[..at].sum(pair => pair.1) * total + @total / 2
+    invariant are_near_shares(pairs, tally[..at], @total, total)
 
     share = i128(mass) * total + carry
-    pairs.push((@bins[at], Int(share / @total)))
+    pairs.push((bin, Int(share / @total)))
     carry = share % @total
+  }
+
+  prove pairs.sum(pair => pair.1) * @total + carry == @total * total + @total / 2
+  prove if @total > 0 { pairs.sum(pair => pair.1) == total }
+  prove every bin: Bin {
+    if @total > 0 {
+      is_near_share(mass_in(pairs, bin), mass_in(tally, bin), @total, total)
+    }
+  } by {
+    near_by_bin(pairs, tally, @total, total, bin)
   }
 
   Histogram.of(pairs)
 }
 
+// Lists each bin once, with its summed mass, in the order in which the bins first get mass.
+fn Histogram.tally<Bin: Owned + Copy + Key>(self) -> List<(Bin, Int)> {
+  claim result.all_distinct(pair => pair.0)
+  claim every bin: Bin { mass_in(result, bin) == @mass_at(bin) }
+  claim result.all(pair => pair.1 > 0) and result.sum(pair => pair.1) == @total
+
+  var sums = Map<Bin, Int>()
+  for at, bin in @bins {
+    invariant sums.entry_list().sum(entry => entry.value) == @masses[..at].sum()
+    invariant every _, sum in sums { sum > 0 }
+    invariant every other: Bin {
+      sums.entry_list().sum(entry => if identical(entry.key, other) { entry.value } else { 0 })
+        == range_list(0, at).sum(i => if identical(@bins[i], other) { @masses[i] } else { 0 })
+    }
+
+    sums.get_or_insert(bin, 0) += @masses[at]
+  }
+
+  sums.into_list()
+}
+
 pub spec fn Histogram.mass_at(self, bin: Bin) -> Int {
   range_list(0, @bins.size).sum(at => if identical(@bins[at], bin) { @masses[at] } else { 0 })
+}
+
+// The same, for pairs of a bin and its mass.
+spec fn mass_in<Bin>(pairs: [(Bin, Int)], bin: Bin) -> Int {
+  pairs.sum(pair => if identical(pair.0, bin) { pair.1 } else { 0 })
 }
 
 // `scaled` is less than 1 from the exact value of `mass * total / whole`.

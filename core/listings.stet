@@ -1,0 +1,62 @@
+// Lemmas that lead from a histogram's listings to each bin's mass over all of them.
+
+part of histogram
+
+// The two lists name the same bins in the same order, and each listing is near its own share.
+spec fn are_near_shares<Bin>(
+  scaled: [(Bin, Int)],
+  pairs: [(Bin, Int)],
+  whole: Int,
+  total: Int,
+) -> Bool {
+  scaled.size == pairs.size and every at, pair in pairs {
+    identical(scaled[at].0, pair.0) and is_near_share(scaled[at].1, pair.1, whole, total)
+  }
+}
+
+// If no bin is repeated, what holds of each listing holds of each bin.
+proof fn near_by_bin<Bin: Key>(
+  scaled: [(Bin, Int)],
+  tally: [(Bin, Int)],
+  whole: Int,
+  total: Int,
+  bin: Bin,
+) {
+  require whole > 0 and tally.all_distinct(pair => pair.0)
+  require are_near_shares(scaled, tally, whole, total)
+  claim is_near_share(mass_in(scaled, bin), mass_in(tally, bin), whole, total)
+
+  listed_once(tally, bin)
+  listed_once(scaled, bin)
+}
+
+// If no bin is repeated, a bin holds the mass of its one listing, or else nothing.
+proof fn listed_once<Bin: Key>(pairs: [(Bin, Int)], bin: Bin) {
+  require pairs.all_distinct(pair => pair.0)
+  claim every pair in pairs {
+    if pair.0 == bin { mass_in(pairs, bin) == pair.1 }
+  }
+
+  claim if pairs.all(pair => pair.0 != bin) { mass_in(pairs, bin) == 0 }
+
+  if pairs.size > 0 { listed_once(pairs[..pairs.size - 1], bin) }
+}
+
+// A histogram and its pairs give a bin the same mass in their first `size` listings.
+proof fn same_listings<Bin: Owned + Copy>(
+  histogram: Histogram<Bin>,
+  pairs: [(Bin, Int)],
+  size: Int,
+  bin: Bin,
+) {
+  require 0 <= size <= pairs.size and histogram.bins.size == pairs.size
+  require every at, pair in pairs {
+    identical(histogram.bins[at], pair.0) and histogram.masses[at] == pair.1
+  }
+
+  claim range_list(0, size)
+      .sum(at => if identical(histogram.bins[at], bin) { histogram.masses[at] } else { 0 })
+    == mass_in(pairs[..size], bin)
+
+  if size > 0 { same_listings(histogram, pairs, size - 1, bin) }
+}
