@@ -1,5 +1,6 @@
 import earthmover {
-  Amount, CandidateError, Ground, Histogram, Neighbor, circle, from_counts, line, nearest, plan,
+  Amount, CandidateError, Ground, Histogram, Neighbor, circle, from_counts, line, lower_bound,
+  nearest, plan,
 }
 import ./model { SmallBin, SmallMass, SmallPiles, erratic_cost, topped_up, widened }
 
@@ -60,4 +61,15 @@ test "a search gives what planning for every candidate would" (
         == planned.sorted_by(each => each.plan.distance).first_items(count)
     }
   }
+}
+
+fn thousandths(value: F64) -> Int { (value * 1000.0).to_int() else panic("a bin is finite") }
+
+test "bins that can't be scaled can still be planned, bounded and searched" {
+  query = Histogram<F64>.of([(0.5, 1), (0.25, 2), (0.5, 1)])
+  candidates = [Histogram<F64>.of([(2.0, 4)]), Histogram<F64>.of([(0.5, 4)])]
+  ground: Ground<F64> = :line(thousandths)
+  expect plan(query, candidates[1], ground).distance == 500
+  expect lower_bound(query, candidates[1], ground) == 500
+  expect nearest(query, candidates, 1, ground).neighbors.map(neighbor => neighbor.index) == [1]
 }
