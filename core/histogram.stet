@@ -38,7 +38,6 @@ pub fn Histogram.of(pairs: [(Bin, Int)]) -> Histogram<Bin> fails HistogramError 
   } by {
     spec filled = pairs.filter(pair => pair.1 > 0)
     same_listings(result, filled, filled.size, bin)
-    prove mass_in(filled, bin) == mass_in(pairs, bin)
   }
 
   if pairs.find_where(pair => pair.1 < 0) is some(index) { fail :negative_mass(index) }
