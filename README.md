@@ -58,7 +58,7 @@ The **amount** says how much mass moves. The distance is the total work, and isn
 | `:exactly(mass)` | That many units, whichever are cheapest. It's refused if either side has fewer |
 
 ## Speed
-Empty bins cost nothing. Moving everything on a line or a circle takes about as long as sorting the bins. Anything else, including a partial match on a line or a circle, uses the network simplex method. Its time grows faster than the number of pairs of bins, and a custom cost keeps 8 to 16 bytes for each pair.
+Empty bins cost nothing. Moving everything on a line or a circle takes about as long as sorting the bins. Anything else, including a partial match on a line or a circle, uses the network simplex method. Its time grows faster than the number of pairs of bins, and a custom cost keeps 8 to 16 bytes for each pair. Scaling takes time in proportion to the listings, and well under a second for a million, whether or not they repeat.
 
 These rough times are from bench/main.stet, on one core.
 
