@@ -19,6 +19,7 @@ None.
 - A bin that's listed twice holds both masses, and each listing gets its own moves.
 - Mass that stays in its bin is listed as a move too, and is charged whatever the ground says.
 - Moves are in the order of their source bins and then their targets, as the histograms list them. If several plans are cheapest, the same input always gives the same one.
+- If a comparison has both a bad amount and a negative cost, its refusal names the amount.
 - On a circle, positions that are whole laps apart are the same place.
 - In a search, mass moves from the query to the candidate, which matters if the cost isn't symmetric.
 - A search fails on the first candidate that can't be compared, even one that would have been skipped, and even if the count is 0.

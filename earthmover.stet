@@ -3,7 +3,7 @@
 pub module
 
 import ./core/bounds
-import ./core/comparison { can_compare, problem_of }
+import ./core/comparison { can_compare, is_true_reason, problem_of }
 import ./core/heights { is_lower_bound }
 import ./core/histogram
 import ./core/plans { plan_of }
@@ -51,6 +51,7 @@ pub fn plan<Bin: Owned + Copy>(
   amount: Amount = :all,
 ) -> Plan<Bin> fails CompareError {
   claim fails == not can_compare(from, to, ground, amount)
+  claim if fails reason { is_true_reason(reason, from, to, ground, amount) }
 
   // It moves exactly the required mass.
   claim if succeeds {
@@ -87,6 +88,7 @@ pub fn lower_bound<Bin: Owned + Copy>(
   amount: Amount = :all,
 ) -> i128 fails CompareError {
   claim fails == not can_compare(from, to, ground, amount)
+  claim if fails reason { plan(from, to, ground, amount) fails reason }
   claim if succeeds and plan(from, to, ground, amount) returns found { result <= found.distance }
 
   bounds.lower_bound(problem_of(from, to, ground, amount))

@@ -38,6 +38,7 @@ pub fn problem_of<Bin: Owned + Copy>(
   amount: Amount,
 ) -> Problem fails CompareError {
   claim fails == not can_compare(from, to, ground, amount)
+  claim if fails reason { is_true_reason(reason, from, to, ground, amount) }
   claim if succeeds { result.supply == from.masses and result.demand == to.masses }
   claim if succeeds { result.required == amount.mass(from.total, to.total) }
   claim if succeeds {
@@ -77,11 +78,32 @@ pub spec fn can_compare<Bin: Owned + Copy>(
   ground: Ground<Bin>,
   amount: Amount,
 ) -> Bool {
-  (amount is not :all or from.total == to.total)
-    and 0 <= amount.mass(from.total, to.total) <= min(from.total, to.total)
-    and every a in from.bins {
-      every b in to.bins { ground.cost(a, b) >= 0 }
+  amount.suits(from.total, to.total) and every a in from.bins {
+    every b in to.bins { ground.cost(a, b) >= 0 }
+  }
+}
+
+// The reason names a fault that's really there. A cost is only blamed if the amount is fine.
+pub spec fn is_true_reason<Bin: Owned + Copy>(
+  reason: CompareError,
+  from: Histogram<Bin>,
+  to: Histogram<Bin>,
+  ground: Ground<Bin>,
+  amount: Amount,
+) -> Bool {
+  match reason {
+    :unequal_totals(a, b) => amount is :all and a == from.total and b == to.total and a != b
+    :amount_out_of_range(mass, most) =>
+      amount == :exactly(mass) and most == min(from.total, to.total) and not (0 <= mass <= most)
+    :negative_cost(cost) => amount.suits(from.total, to.total) and cost < 0 and any a in from.bins {
+      any b in to.bins { ground.cost(a, b) == cost }
     }
+  }
+}
+
+spec fn Amount.suits(self, from_total: Int, to_total: Int) -> Bool {
+  (self is not :all or from_total == to_total)
+    and 0 <= @mass(from_total, to_total) <= min(from_total, to_total)
 }
 
 pub spec fn Amount.mass(self, from_total: Int, to_total: Int) -> Int {

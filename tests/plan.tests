@@ -74,6 +74,21 @@ test "an amount that's negative or isn't there is refused" {
   expect plan(from, to, :custom(squared_gap), :exactly(-1)) fails :amount_out_of_range(-1, 2)
 }
 
+test "a bad amount is reported ahead of a negative cost" {
+  (from, to) = (from_counts([0, 2]), from_counts([3]))
+  expect plan(from, to, :custom(signed_gap)) fails :unequal_totals(2, 3)
+  expect plan(from, to, :custom(signed_gap), :exactly(3)) fails :amount_out_of_range(3, 2)
+}
+
+test "a negative cost is refused even if nothing has to move" {
+  expect plan(
+    from_counts([0, 2]),
+    from_counts([3]),
+    :custom(signed_gap),
+    :exactly(0),
+  ) fails :negative_cost(-1)
+}
+
 test "a partial plan is honest and the cheapest, for every amount" (
   a: SmallPiles,
   b: SmallPiles,
