@@ -105,6 +105,14 @@ pub fn nearest<Bin: Owned + Copy>(
   amount: Amount = :all,
 ) -> Ranking<Bin> fails CandidateError {
   claim fails == any candidate in candidates { not can_compare(query, candidate, ground, amount) }
+
+  // A refusal names the first candidate that can't be compared, with the reason that `plan` gives.
+  claim if fails error {
+    error.index < candidates.size
+      and (plan(query, candidates[error.index], ground, amount) fails error.reason)
+      and every earlier in candidates[..error.index] { can_compare(query, earlier, ground, amount) }
+  }
+
   claim if succeeds {
     result.neighbors.size == min(count, candidates.size) and is_in_order(result.neighbors)
   }

@@ -34,6 +34,26 @@ test "a bad candidate is reported, even if it would have been skipped" {
   ) fails CandidateError { index: 2, reason: :negative_cost(-99) }
 }
 
+test "of several bad candidates, the first is reported, with its own reason" {
+  (query, count) = (from_counts([2]), each(0, 1, 9))
+  (good, heavy, behind) = (from_counts([2]), from_counts([3]), Histogram<Int>.of([(-7, 2)]))
+  ground: Ground<Int> = :custom(signed_gap)
+  expect nearest(query, [good, heavy, good, behind], count, ground) fails CandidateError {
+    index: 1,
+    reason: :unequal_totals(2, 3),
+  }
+
+  expect nearest(query, [good, behind, good, heavy], count, ground) fails CandidateError {
+    index: 1,
+    reason: :negative_cost(-7),
+  }
+
+  expect nearest(query, spikes([-1, -9, -5]), count, ground) fails CandidateError {
+    index: 0,
+    reason: :negative_cost(-1),
+  }
+}
+
 type Collection = List<SmallPiles> where it.size <= 8
 
 test "a search gives what planning for every candidate would" (
@@ -61,6 +81,28 @@ test "a search gives what planning for every candidate would" (
         == planned.sorted_by(each => each.plan.distance).first_items(count)
     }
   }
+}
+
+// Here the totals aren't evened out and a cost may be negative, so most searches are refused.
+test "a search is refused where planning for each candidate in turn would stop" (
+  first: SmallPiles,
+  rest: Collection,
+  count: SmallMass,
+  mass: SmallMass,
+) {
+  query = Histogram.of(widened(first))
+  candidates = rest.map(piles => Histogram<Int>.of(widened(piles)))
+  amount: Amount = each(:all, :lighter, :exactly(mass))
+  ground: Ground<Int> = :custom(signed_gap)
+  for index, candidate in candidates {
+    _ = plan(query, candidate, ground, amount) catch reason {
+      error = CandidateError { index, reason }
+      expect nearest(query, candidates, count, ground, amount) fails error
+      return
+    }
+  }
+
+  expect nearest(query, candidates, count, ground, amount) succeeds
 }
 
 fn thousandths(value: F64) -> Int { (value * 1000.0).to_int() else panic("a bin is finite") }
