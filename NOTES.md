@@ -18,7 +18,7 @@ None.
 - A histogram leaves out its empty bins, and a cost or a position is never asked for one.
 - A bin that's listed twice holds both masses, and each listing gets its own moves.
 - Mass that stays in its bin is listed as a move too, and is charged whatever the ground says.
-- Moves are in the order of their source bins and then their targets, as the histograms list them. If several plans are cheapest, the same input always gives the same one.
+- Moves are in the order of their source bins and then their targets, as the histograms list them, and two listings have at most one move between them. If several plans are cheapest, the same input always gives the same one.
 - If a comparison has both a bad amount and a negative cost, its refusal names the amount.
 - On a circle, positions that are whole laps apart are the same place.
 - In a search, mass moves from the query to the candidate, which matters if the cost isn't symmetric.

@@ -6,7 +6,7 @@ import ./core/bounds
 import ./core/comparison { can_compare, is_true_reason, problem_of }
 import ./core/heights { is_lower_bound }
 import ./core/histogram
-import ./core/plans { plan_of }
+import ./core/plans { follows_listings, plan_of }
 import ./core/ranking { all_precede, is_in_order, is_listed, rank }
 import ./core/solver { solve }
 import ./core/track
@@ -74,6 +74,11 @@ pub fn plan<Bin: Owned + Copy>(
   // No other plan is cheaper.
   claim if succeeds {
     is_lower_bound(result.distance, problem_of(from, to, ground, amount))
+  }
+
+  // The moves are in order of source and then of target, as the histograms list them.
+  claim if succeeds {
+    follows_listings(result, problem_of(from, to, ground, amount), from, to)
   }
 
   problem = problem_of(from, to, ground, amount)

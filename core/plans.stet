@@ -2,7 +2,7 @@
 
 import ./heights { discounts_are_limited }
 import ./histogram { Histogram, Mass }
-import ./problem { IndexMove, Problem }
+import ./problem { IndexMove, Problem, is_in_listing_order }
 import ./solver { Solution }
 
 // `work` is the mass times the cost of moving one unit between the two bins.
@@ -23,11 +23,9 @@ pub fn plan_of<Bin: Owned + Copy>(
   claim result.distance == solution.distance
   claim result.moves.sum(move => move.work) == problem.work(solution.moves)
   claim result.moves.sum(move => move.mass) == solution.moves.sum(move => move.mass)
-  claim result.moves.size == solution.moves.size
+  claim result.names(solution.moves, from, to)
   claim every at, move in solution.moves {
-    identical(result.moves[at].from, from.bins[move.from])
-      and identical(result.moves[at].to, to.bins[move.to])
-      and result.moves[at].work == result.moves[at].mass * problem.unit_cost(move.from, move.to)
+    result.moves[at].work == result.moves[at].mass * problem.unit_cost(move.from, move.to)
   }
 
   claim every bin: Bin {
@@ -50,6 +48,35 @@ pub fn plan_of<Bin: Owned + Copy>(
   })
 
   Plan { distance: solution.distance, moves }
+}
+
+// The moves go between listings, stay within each one's mass, and are in the listings' order. A
+// plan only shows bins, which may repeat, so `moves` stands for the listings that it used.
+pub spec fn follows_listings<Bin: Owned + Copy>(
+  plan: Plan<Bin>,
+  problem: Problem,
+  from: Histogram<Bin>,
+  to: Histogram<Bin>,
+) -> Bool {
+  any moves: List<IndexMove> {
+    plan.names(moves, from, to) and problem.allows(moves) and is_in_listing_order(moves)
+  }
+}
+
+// The plan has just these moves, in this order, with the histograms' bins in place of the indexes.
+spec fn Plan.names<Bin: Owned + Copy>(
+  self,
+  moves: [IndexMove],
+  from: Histogram<Bin>,
+  to: Histogram<Bin>,
+) -> Bool {
+  @moves.size == moves.size and every at, move in moves {
+    move.from < from.bins.size
+      and identical(@moves[at].from, from.bins[move.from])
+      and move.to < to.bins.size
+      and identical(@moves[at].to, to.bins[move.to])
+      and @moves[at].mass == move.mass
+  }
 }
 
 pub spec fn Plan.taken_from(self, bin: Bin) -> Int {

@@ -76,6 +76,15 @@ pub spec fn Problem.has_bins_of(self, moves: [IndexMove]) -> Bool {
   every move in moves { move.from < @supply.size and move.to < @demand.size }
 }
 
+// The moves are in the order of their sources, and those from one source in that of their targets.
+pub spec fn is_in_listing_order(moves: [IndexMove]) -> Bool {
+  every at, later in moves {
+    every earlier in moves[..at] {
+      earlier.from < later.from or (earlier.from == later.from and earlier.to <= later.to)
+    }
+  }
+}
+
 pub spec fn taken_from(moves: [IndexMove], from: Int) -> Int {
   moves.sum(move => if move.from == from { move.mass } else { 0 })
 }

@@ -1,7 +1,7 @@
 // Solves a transport problem. Fast code proposes the moves, and proved checks decide.
 
 import ./heights { is_lower_bound }
-import ./problem { IndexMove, Problem }
+import ./problem { IndexMove, Problem, is_in_listing_order }
 import ./simplex
 import ./sweep
 
@@ -15,6 +15,7 @@ pub spec fn is_cheapest(solution: Solution, problem: Problem) -> Bool {
 
 pub fn solve(problem: Problem) -> Solution {
   claim is_cheapest(result, problem)
+  claim is_in_listing_order(result.moves)
 
   (proposed, heights) = match problem.costs {
     :by_track(track) if problem.moves_everything() => sweep.propose(problem, track)
