@@ -28,6 +28,7 @@ HistogramError is Shown {
 // both masses.
 pub fn Histogram.of(pairs: [(Bin, Int)]) -> Histogram<Bin> fails HistogramError {
   claim fails == (pairs.any(pair => pair.1 < 0) or pairs.sum(pair => pair.1) > Int.max_value())
+  claim if succeeds { result.total == pairs.sum(pair => pair.1) }
   claim if succeeds {
     identical(result.bins, pairs.filter(pair => pair.1 > 0).map(pair => pair.0))
       and result.masses == pairs.filter(pair => pair.1 > 0).map(pair => pair.1)
@@ -65,22 +66,8 @@ pub fn Histogram.scaled_and_rounded<Bin: Owned + Copy + Key>(self, total: Int) -
 
   if @total == 0 and total > 0 { fail :nothing_to_scale }
 
-  // What's rounded off one bin is carried to the next, so that none of it is lost.
   tally = @tally()
-  var pairs = List<(Bin, Int)>(), carry: i128 = @total / 2
-  for at, (bin, mass) in tally {
-    invariant 0 <= carry < max(@total, 1) and pairs.all(pair => pair.1 >= 0)
-    invariant pairs.sum(pair => pair.1) * @total + carry
-      == tally[..at].sum(pair => pair.1) * total + @total / 2
-    invariant are_near_shares(pairs, tally[..at], @total, total)
-
-    share = i128(mass) * total + carry
-    pairs.push((bin, Int(share / @total)))
-    carry = share % @total
-  }
-
-  prove pairs.sum(pair => pair.1) * @total + carry == @total * total + @total / 2
-  prove if @total > 0 { pairs.sum(pair => pair.1) == total }
+  pairs = rounded_shares(tally, total)
   prove every bin: Bin {
     if @total > 0 {
       is_near_share(mass_in(pairs, bin), mass_in(tally, bin), @total, total)
@@ -90,6 +77,32 @@ pub fn Histogram.scaled_and_rounded<Bin: Owned + Copy + Key>(self, total: Int) -
   }
 
   Histogram.of(pairs)
+}
+
+// Shares `total` out in proportion to the masses. What's rounded off one share is carried to the
+// next, so that none of it is lost.
+fn rounded_shares<Bin: Owned + Copy>(tally: [(Bin, Int)], total: Int) -> List<(Bin, Int)> {
+  require total >= 0, tally.all(pair => pair.1 > 0)
+  claim are_near_shares(result, tally, tally.sum(pair => pair.1), total)
+  claim result.all(pair => pair.1 >= 0)
+  claim result.sum(pair => pair.1) == if tally.is_empty() { 0 } else { total }
+
+  whole = tally.sum(pair => pair.1)
+  var pairs = List<(Bin, Int)>(), carry: i128 = whole / 2
+  for at, (bin, mass) in tally {
+    invariant 0 <= carry < max(whole, 1) and pairs.all(pair => pair.1 >= 0)
+    invariant pairs.sum(pair => pair.1) * whole + carry
+      == tally[..at].sum(pair => pair.1) * total + whole / 2
+    invariant are_near_shares(pairs, tally[..at], whole, total)
+
+    share = i128(mass) * total + carry
+    pairs.push((bin, Int(share / whole)))
+    carry = share % whole
+  }
+
+  prove pairs.sum(pair => pair.1) * whole + carry == whole * total + whole / 2
+  prove if whole > 0 { pairs.sum(pair => pair.1) == total }
+  pairs
 }
 
 // Lists each bin once, with its summed mass, in the order in which the bins first get mass.
