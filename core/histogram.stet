@@ -64,6 +64,12 @@ pub fn Histogram.scaled_and_rounded<Bin: Owned + Copy + Key>(self, total: Int) -
     }
   }
 
+  // Each bin is listed once, in the order in which the bins first get mass.
+  claim if succeeds { result.bins.all_distinct(bin => bin) }
+  claim if succeeds {
+    result.bins == first_seen(@bins).filter(bin => result.mass_at(bin) > 0)
+  }
+
   if @total == 0 and total > 0 { fail :nothing_to_scale }
 
   tally = @tally()
@@ -76,7 +82,15 @@ pub fn Histogram.scaled_and_rounded<Bin: Owned + Copy + Key>(self, total: Int) -
     near_by_bin(pairs, tally, @total, total, bin)
   }
 
-  Histogram.of(pairs)
+  scaled = Histogram.of(pairs)
+  prove pairs.map(pair => pair.0) == first_seen(@bins)
+  prove every pair in pairs { scaled.mass_at(pair.0) == pair.1 } by { listed_once(pairs, pair.0) }
+  prove every n in 0..=pairs.size {
+    pairs[..n].filter(pair => pair.1 > 0).map(pair => pair.0)
+      == first_seen(@bins)[..n].filter(bin => scaled.mass_at(bin) > 0)
+  }
+
+  scaled
 }
 
 // Shares `total` out in proportion to the masses. What's rounded off one share is carried to the
@@ -108,12 +122,14 @@ fn rounded_shares<Bin: Owned + Copy>(tally: [(Bin, Int)], total: Int) -> List<(B
 // Lists each bin once, with its summed mass, in the order in which the bins first get mass.
 fn Histogram.tally<Bin: Owned + Copy + Key>(self) -> List<(Bin, Int)> {
   claim result.all_distinct(pair => pair.0)
+  claim result.map(pair => pair.0) == first_seen(@bins)
   claim every bin: Bin { mass_in(result, bin) == @mass_at(bin) }
   claim result.all(pair => pair.1 > 0) and result.sum(pair => pair.1) == @total
 
   var sums = Map<Bin, Int>()
   for at, bin in @bins {
     invariant sums.entry_list().sum(entry => entry.value) == @masses[..at].sum()
+    invariant sums.entry_list().map(entry => entry.key) == first_seen(@bins[..at])
     invariant every _, sum in sums { sum > 0 }
     invariant every other: Bin {
       sums.entry_list().sum(entry => if identical(entry.key, other) { entry.value } else { 0 })
@@ -133,6 +149,15 @@ pub spec fn Histogram.mass_at(self, bin: Bin) -> Int {
 // The same, for pairs of a bin and its mass.
 spec fn mass_in<Bin>(pairs: [(Bin, Int)], bin: Bin) -> Int {
   pairs.sum(pair => if identical(pair.0, bin) { pair.1 } else { 0 })
+}
+
+// The bins without their repeats, each where it's first listed.
+spec fn first_seen<Bin: Key>(bins: [Bin]) -> [Bin] {
+  claim every bin: Bin { result.has(bin) == bins.has(bin) }
+
+  last = bins.last() else return []
+  earlier = bins[..bins.size - 1]
+  if earlier.has(last) { first_seen(earlier) } else { first_seen(earlier) + [last] }
 }
 
 // `scaled` is less than 1 from the exact value of `mass * total / whole`.

@@ -76,6 +76,22 @@ test "bins are rounded in the order in which they first get mass" {
   expect scaled.held_in(1) == 2 and scaled.held_in(0) == 1
 }
 
+test "a scaled histogram lists each bin once, where it first gets mass" {
+  listed = Histogram<Text>.of([
+    ("fig", 0),
+    ("pear", 1),
+    ("kiwi", 1),
+    ("apple", 4),
+    ("fig", 8),
+    ("pear", 6),
+  ])
+  expect listed.scaled_and_rounded(20).bins == ["pear", "kiwi", "apple", "fig"]
+  expect listed.scaled_and_rounded(20).masses == [7, 1, 4, 8]
+
+  // The kiwi's share is rounded away, and the rest keep their order.
+  expect listed.scaled_and_rounded(5).bins == ["pear", "apple", "fig"]
+}
+
 test "repeated bins scale to their own total, and to nothing" {
   listed = Histogram<Int>.of([(5, 2), (6, 1), (5, 4)])
   same = listed.scaled_and_rounded(7)
@@ -103,6 +119,8 @@ test "however it's listed, a histogram scales as its tally does" (
   tally = Histogram<Int>.of(order.map(bin => (bin, listed.held_in(bin))))
   (scaled, scaled_tally) = (listed.scaled_and_rounded(total), tally.scaled_and_rounded(total))
   expect scaled.total == total
+  expect scaled.bins == order.filter(bin => scaled.held_in(bin) > 0)
+  expect scaled.masses == scaled_tally.masses
   for bin in 0..=4 {
     expect scaled.held_in(bin) == scaled_tally.held_in(bin)
     expect (i128(scaled.held_in(bin)) * listed.total - i128(listed.held_in(bin)) * total).abs()
