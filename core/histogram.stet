@@ -65,9 +65,20 @@ pub fn Histogram.scaled_and_rounded<Bin: Owned + Copy + Key>(self, total: Int) -
   }
 
   // Each bin is listed once, in the order in which the bins first get mass.
+  spec order = first_seen(@bins)
   claim if succeeds { result.bins.all_distinct(bin => bin) }
-  claim if succeeds {
-    result.bins == first_seen(@bins).filter(bin => result.mass_at(bin) > 0)
+  claim if succeeds { result.bins == order.filter(bin => result.mass_at(bin) > 0) }
+
+  // Each running total in that order is its exact share, rounded to the nearest and up at a half.
+  claim if succeeds and @total > 0 {
+    every n in 0..=order.size {
+      is_rounded_share(
+        order[..n].sum(bin => result.mass_at(bin)),
+        order[..n].sum(bin => @mass_at(bin)),
+        @total,
+        total,
+      )
+    }
   }
 
   if @total == 0 and total > 0 { fail :nothing_to_scale }
@@ -83,11 +94,17 @@ pub fn Histogram.scaled_and_rounded<Bin: Owned + Copy + Key>(self, total: Int) -
   }
 
   scaled = Histogram.of(pairs)
-  prove pairs.map(pair => pair.0) == first_seen(@bins)
+  prove pairs.map(pair => pair.0) == order
   prove every pair in pairs { scaled.mass_at(pair.0) == pair.1 } by { listed_once(pairs, pair.0) }
   prove every n in 0..=pairs.size {
     pairs[..n].filter(pair => pair.1 > 0).map(pair => pair.0)
-      == first_seen(@bins)[..n].filter(bin => scaled.mass_at(bin) > 0)
+      == order[..n].filter(bin => scaled.mass_at(bin) > 0)
+  }
+
+  prove every pair in tally { @mass_at(pair.0) == pair.1 } by { listed_once(tally, pair.0) }
+  prove every n in 0..=order.size {
+    order[..n].sum(bin => scaled.mass_at(bin)) == pairs[..n].sum(pair => pair.1)
+      and order[..n].sum(bin => @mass_at(bin)) == tally[..n].sum(pair => pair.1)
   }
 
   scaled
@@ -100,6 +117,9 @@ fn rounded_shares<Bin: Owned + Copy>(tally: [(Bin, Int)], total: Int) -> List<(B
   claim are_near_shares(result, tally, tally.sum(pair => pair.1), total)
   claim result.all(pair => pair.1 >= 0)
   claim result.sum(pair => pair.1) == if tally.is_empty() { 0 } else { total }
+  claim if not tally.is_empty() {
+    has_rounded_totals(result, tally, tally.sum(pair => pair.1), total)
+  }
 
   whole = tally.sum(pair => pair.1)
   var pairs = List<(Bin, Int)>(), carry: i128 = whole / 2
@@ -108,6 +128,7 @@ fn rounded_shares<Bin: Owned + Copy>(tally: [(Bin, Int)], total: Int) -> List<(B
     invariant pairs.sum(pair => pair.1) * whole + carry
       == tally[..at].sum(pair => pair.1) * total + whole / 2
     invariant are_near_shares(pairs, tally[..at], whole, total)
+    invariant if whole > 0 { has_rounded_totals(pairs, tally, whole, total) }
 
     share = i128(mass) * total + carry
     pairs.push((bin, Int(share / whole)))
@@ -163,4 +184,9 @@ spec fn first_seen<Bin: Key>(bins: [Bin]) -> [Bin] {
 // `scaled` is less than 1 from the exact value of `mass * total / whole`.
 spec fn is_near_share(scaled: Int, mass: Int, whole: Int, total: Int) -> Bool {
   -whole < scaled * whole - mass * total < whole
+}
+
+// `scaled` is the whole number nearest to `mass * total / whole`, or the larger if two are as near.
+spec fn is_rounded_share(scaled: Int, mass: Int, whole: Int, total: Int) -> Bool {
+  -whole < 2 * (scaled * whole - mass * total) <= whole
 }

@@ -14,6 +14,18 @@ spec fn are_near_shares<Bin>(
   }
 }
 
+// Each running total of `scaled` is the rounded share of the same listings of `pairs`.
+spec fn has_rounded_totals<Bin>(
+  scaled: [(Bin, Int)],
+  pairs: [(Bin, Int)],
+  whole: Int,
+  total: Int,
+) -> Bool {
+  scaled.size <= pairs.size and every n in 0..=scaled.size {
+    is_rounded_share(scaled[..n].sum(pair => pair.1), pairs[..n].sum(pair => pair.1), whole, total)
+  }
+}
+
 // If no bin is repeated, what holds of each listing holds of each bin.
 proof fn near_by_bin<Bin: Key>(
   scaled: [(Bin, Int)],
