@@ -14,7 +14,7 @@ None.
 8. A scaled histogram has exactly the total that was asked for.
 
 ## Other rules
-- A histogram's masses can't be negative, and their total has to fit in an Int.
+- A histogram's masses can't be negative, and their total has to fit in an Int. If both are wrong, or several masses are, the first negative one is reported.
 - A histogram leaves out its empty bins, and a cost or a position is never asked for one.
 - A bin that's listed twice holds both masses, and each listing gets its own moves.
 - Mass that stays in its bin is listed as a move too, and is charged whatever the ground says.

@@ -9,7 +9,7 @@ import ./core/histogram
 import ./core/plans { follows_listings, plan_of }
 import ./core/ranking { all_precede, is_in_order, is_listed, rank }
 import ./core/solver { solve }
-import ./core/track
+import ./core/track { distance_around }
 
 pub type Histogram<Bin: Owned + Copy> = histogram.Histogram<Bin>
 pub type HistogramError = histogram.HistogramError
@@ -32,14 +32,33 @@ CandidateError is Shown {
 
 // Makes a histogram whose bins are 0, 1, 2 and so on.
 pub fn from_counts(counts: [Int]) -> Histogram<Int> fails HistogramError {
+  claim fails == (counts.any(count => count < 0) or counts.sum() > Int.max_value())
+  claim if succeeds {
+    every bin: Int { result.mass_at(bin) == (counts.get(bin) else 0) }
+  }
+
   Histogram.of(List.filled_by(counts.size, bin => (Int(bin), counts[bin])))
 }
 
 // The ground for bins that are their own positions on a line.
-pub fn line() -> Ground<Int> { :line(own_position) }
+pub fn line() -> Ground<Int> {
+  claim every from: Int {
+    every to: Int { result.cost(from, to) == max(from - to, to - from) }
+  }
+
+  :line(own_position)
+}
 
 // The ground for bins that are their own positions on a circle, such as `circle(24)` for hours.
-pub fn circle(circumference: Circumference) -> Ground<Int> { :circle(own_position, circumference) }
+pub fn circle(circumference: Circumference) -> Ground<Int> {
+  claim every from: Int {
+    every to: Int {
+      result.cost(from, to) == distance_around(from, to, circumference)
+    }
+  }
+
+  :circle(own_position, circumference)
+}
 
 fn own_position(bin: Int) -> Int { bin }
 

@@ -28,6 +28,14 @@ HistogramError is Shown {
 // both masses.
 pub fn Histogram.of(pairs: [(Bin, Int)]) -> Histogram<Bin> fails HistogramError {
   claim fails == (pairs.any(pair => pair.1 < 0) or pairs.sum(pair => pair.1) > Int.max_value())
+  claim if fails error {
+    if pairs.find_where(pair => pair.1 < 0) is some(first) {
+      error == :negative_mass(first)
+    } else {
+      error == :total_too_large
+    }
+  }
+
   claim if succeeds { result.total == pairs.sum(pair => pair.1) }
   claim if succeeds {
     identical(result.bins, pairs.filter(pair => pair.1 > 0).map(pair => pair.0))
@@ -54,7 +62,7 @@ pub fn Histogram.of(pairs: [(Bin, Int)]) -> Histogram<Bin> fails HistogramError 
 pub fn Histogram.scaled_and_rounded<Bin: Owned + Copy + Key>(self, total: Int) -> Histogram<Bin>
     fails HistogramError {
   require total >= 0
-  claim fails == (@total == 0 and total > 0)
+  claim if @total == 0 and total > 0 { fails :nothing_to_scale } else { succeeds }
   claim if succeeds { result.total == total }
 
   // Each bin's mass, over all of its listings, is less than 1 from its exact share.

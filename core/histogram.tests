@@ -9,6 +9,11 @@ test "a negative mass is refused, even if the total is positive" {
   expect Histogram<Int>.of([(0, 9), (1, 0), (2, -1)]) fails :negative_mass(2)
 }
 
+test "the first negative mass is reported, even if the total is too large as well" {
+  most = Int.max_value()
+  expect Histogram<Int>.of([(0, most), (1, most), (2, -1), (3, -9)]) fails :negative_mass(2)
+}
+
 test "the total may be any Int, and no more" {
   expect Histogram<Int>.of([(0, Int.max_value() - 1), (1, 1)]).total == Int.max_value()
   expect Histogram<Int>.of([(0, Int.max_value()), (1, 1)]) fails :total_too_large

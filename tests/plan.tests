@@ -10,6 +10,7 @@ fn length_gap(from: Text, to: Text) -> Int { (from.size - to.size).abs() }
 test "a count's position is its bin" {
   counts = from_counts([0, 4, 0, 1])
   expect counts.bins == [1, 3] and counts.masses == [4, 1]
+  expect from_counts([0, 4, -1, -2]) fails :negative_mass(2)
 }
 
 test "a small shift costs less than a large one" {
