@@ -24,3 +24,17 @@ test "any true bounds give the neighbors that sorting would" (
   expect ranked(candidates, count).neighbors.map(neighbor => neighbor.index)
     == all.first_items(count)
 }
+
+test "a candidate that counts as skipped is never planned" (
+  candidates: List<(Small, Small)>,
+  count: Small,
+) {
+  var planned = List<Int>()
+  indexes = List.filled_by(candidates.size, index => index)
+  ranking = rank(indexes, candidates.map(candidate => i128(candidate.0)), count, index => {
+    planned.push(index)
+    Plan<Int> { distance: Int(candidates[index].0) + candidates[index].1, moves: [] }
+  })
+
+  expect planned.size == Set.of(planned).size and ranking.skipped == candidates.size - planned.size
+}

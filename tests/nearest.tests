@@ -77,8 +77,14 @@ test "a search gives what planning for every candidate would" (
         plan: plan(query, candidates[index], ground, amount),
       })
 
-      expect nearest(query, candidates, count, ground, amount).neighbors
-        == planned.sorted_by(each => each.plan.distance).first_items(count)
+      ranking = nearest(query, candidates, count, ground, amount)
+      expect ranking.neighbors == planned.sorted_by(each => each.plan.distance).first_items(count)
+
+      // A candidate is skipped exactly when its bound alone puts it behind every neighbor.
+      expect ranking.skipped == planned.count(other => {
+        bound = lower_bound(query, candidates[other.index], ground, amount)
+        ranking.neighbors.all(each => (each.plan.distance, each.index) < (bound, other.index))
+      })
     }
   }
 }
