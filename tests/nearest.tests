@@ -19,6 +19,15 @@ test "the count may be 0, or more than there are candidates" {
   expect nearest(from_counts([2]), [], 3, line()).neighbors == []
 }
 
+fn uphill_cost(from: Int, to: Int) -> Int {
+  if to > from { 10 * (to - from) } else { from - to }
+}
+
+test "mass moves from the query to the candidate" {
+  ranking = nearest(from_counts([2]), spikes([1, -3]), 2, :custom(uphill_cost))
+  expect ranking.neighbors.map(each => (each.index, each.plan.distance)) == [(1, 6), (0, 20)]
+}
+
 test "a bad candidate is reported, even if it would have been skipped" {
   candidates = spikes([0]) + [Histogram.of([(99, 3)])]
   expect nearest(from_counts([2]), candidates, each(0, 1), line()) fails CandidateError {

@@ -1,4 +1,4 @@
-import earthmover { Histogram, Move, from_counts, plan }
+import earthmover { Amount, Ground, Histogram, Move, from_counts, lower_bound, nearest, plan }
 import ./model {
   SmallBin, SmallPiles, erratic_cost, is_honest, least_work, topped_up, total, widened,
 }
@@ -102,4 +102,29 @@ test "a partial plan is honest and the cheapest, for every amount" (
     expect is_honest(found, from, to, required, cost)
     expect found.distance == least_work(from, to, required, cost)
   }
+}
+
+fn handling_fee(from: Int, to: Int) -> Int { 3 + squared_gap(from, to) }
+
+test "mass that stays in its bin is a move, and is charged what the ground says" {
+  found = plan(from_counts([2, 1]), from_counts([2, 1]), :custom(handling_fee))
+  expect found.distance == 9
+  expect found.moves
+    == [Move { from: 0, to: 0, mass: 2, work: 6 }, Move { from: 1, to: 1, mass: 1, work: 3 }]
+}
+
+fn even_position(bin: Int) -> Int {
+  if bin % 2 != 0 { panic("the ground was asked about an empty bin") }
+  bin
+}
+
+fn even_gap(from: Int, to: Int) -> Int { (even_position(from) - even_position(to)).abs() }
+
+test "a ground is never asked about an empty bin" {
+  (from, to) = (from_counts([2, 0, 1, 0]), from_counts([1, 0, 0, 0, 2, 0]))
+  ground: Ground<Int> = each(:line(even_position), :circle(even_position, 24), :custom(even_gap))
+  (amount, distance): (Amount, Int) = each((:all, 6), (:exactly(2), 2))
+  expect plan(from, to, ground, amount).distance == distance
+  expect lower_bound(from, to, ground, amount) <= distance
+  expect nearest(from, [to], 1, ground, amount).neighbors[0].plan.distance == distance
 }
