@@ -18,3 +18,7 @@ test "the bound is the drop from the lowest sources to the highest targets" {
 test "heights that run uphill only give a bound of 0" {
   expect Heights { from: [0, 4], to: [5, 9] }.least_work(road(each(0..4))) == 0
 }
+
+test "a source that's below the targets doesn't cancel the drop from the others" {
+  expect Heights { from: [5, -90], to: [0, 0] }.least_work(road(3)) == 5
+}

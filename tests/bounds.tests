@@ -13,6 +13,18 @@ test "the bound sees a shift in either direction, even if every bin is shared" {
   expect lower_bound(early, late, ground) == 24 and lower_bound(late, early, ground) == 24
 }
 
+test "on a circle, the bound sees a shift anywhere around it" {
+  start = each(0..100)
+  (from, to) = (Histogram<Int>.of([(start, 3)]), Histogram<Int>.of([(start + 10, 3)]))
+  expect lower_bound(from, to, circle(100)) == 30
+}
+
+test "the bound sees a light histogram shift within a heavy one" {
+  (light, heavy) = (from_counts([9, 1, 1, 1]), from_counts([1, 1, 1, 90]))
+  expect lower_bound(light, heavy, :custom(gap), :lighter) == 24
+  expect lower_bound(heavy, light, :custom(gap), :lighter) == 24
+}
+
 test "the bound sees mass spread out to new bins" {
   (middle, ends) = (from_counts([0, 0, 2]), from_counts([1, 0, 0, 0, 1]))
   expect lower_bound(middle, ends, :custom(gap)) == 4
