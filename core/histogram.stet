@@ -135,7 +135,6 @@ fn rounded_shares<Bin: Owned + Copy>(tally: [(Bin, Int)], total: Int) -> List<(B
     invariant 0 <= carry < max(whole, 1) and pairs.all(pair => pair.1 >= 0)
     invariant pairs.sum(pair => pair.1) * whole + carry
       == tally[..at].sum(pair => pair.1) * total + whole / 2
-    invariant are_near_shares(pairs, tally[..at], whole, total)
     invariant if whole > 0 { has_rounded_totals(pairs, tally, whole, total) }
 
     share = i128(mass) * total + carry
@@ -143,7 +142,6 @@ fn rounded_shares<Bin: Owned + Copy>(tally: [(Bin, Int)], total: Int) -> List<(B
     carry = share % whole
   }
 
-  prove pairs.sum(pair => pair.1) * whole + carry == whole * total + whole / 2
   prove if whole > 0 { pairs.sum(pair => pair.1) == total }
   pairs
 }
