@@ -75,15 +75,28 @@ The bounds see a shift best. They skip little if the histograms only differ in s
 ## What's proved
 - A lower bound is never above the distance.
 - Skipping never changes the neighbors. A search returns the candidates, the order and the plans that calling `plan` on every candidate and sorting would.
-- A comparison is refused exactly when the amount doesn't suit the totals, or a move between two bins that hold mass has a negative cost. A search is refused exactly when one of its comparisons would be.
+- A comparison is refused exactly when the amount doesn't suit the totals, or a move between two bins that hold mass has a negative cost. The refusal names a fault that's really there, and a bound is refused for the same reason as its plan.
+- A search is refused exactly when one of its comparisons would be. It names the first such candidate, with the reason that `plan` gives for it.
+- A plan's moves are in the order of their sources and then their targets, as the histograms list them.
+- `Histogram.of` and `from_counts` give each bin the mass that was listed for it. They're refused exactly when a mass is negative or the total doesn't fit in an Int.
+- `line()` and `circle(circumference)` cost the gap between the bins, by the shorter way on a circle.
 - A scaled histogram has exactly the total that was asked for, and each bin's mass, over all of its listings, is less than 1 from its exact share.
+- It lists each bin once, in the order in which the bins first get mass, and leaves out only those that round to nothing. Each running total in that order is its exact share, rounded to the nearest whole number and up at a half.
 
 **Checked on every call.** The solvers aren't proved, but each plan goes through a check before it's returned, and a plan that failed would cause a panic. It's proved that a plan which passes:
 - moves exactly the required mass;
-- never takes more from a bin than it holds, or brings a bin more than the target has there;
+- never takes more from a bin than it holds, or brings a bin more than the target has there, and the same for each listing of a repeated bin;
 - costs exactly the reported distance;
 - is the cheapest there is.
 
-The proofs are checked for Int bins with any cost or position function, and those about comparisons also for the demo's and the benchmark's bins. They cover the calls that return.
+The proofs are checked for Int bins with any cost or position function, and those about comparisons also for the demo's and the benchmark's bins. They cover the calls that return, so they don't rule out a panic or a call that never ends. Arithmetic that isn't proved to fit is checked as it runs, so an overflow would be a panic and not a wrong answer.
 
-**Only tested:** that the solvers finish and pass that check, that no arithmetic overflows even at the largest masses and costs, that the bounds are tight enough to skip anything, the count of skipped candidates, and which way scaling rounds each bin, including that it agrees with the tally. Distances are compared with an exhaustive search and with a minimum cost flow.
+**Only tested:**
+- The solvers finish and pass that check. Distances are compared with an exhaustive search and with a minimum cost flow.
+- No arithmetic overflows, even at the largest masses, positions and custom costs.
+- The bounds are tight enough to skip anything, and are never negative. A bound of 0 would meet the proofs.
+- The count of skipped candidates is right.
+- Two listings have at most one move between them.
+- A ground is never asked about an empty bin.
+- `from_counts` lists its bins in order, and reports the first negative count.
+- Scaling float bins doesn't compile.
