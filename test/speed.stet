@@ -1,6 +1,6 @@
 // Checks that plans which need the simplex method take about as long as README.md says.
 
-import earthmover { Amount, Ground, Histogram, from_counts, plan }
+import earthmover { Amount, Ground, Histogram, circle, from_counts, line, plan }
 import random
 
 // The slowest of these plans takes under half of this.
@@ -68,7 +68,75 @@ fn are_observations_quick() -> Bool {
   is_quick("30,000 observations onto a tally", observed, tally, :custom(squared_gap), :lighter)
 }
 
+// Bins that are scattered at random are the easy case. So these problems have smooth or lopsided
+// masses, bins that are listed in order, and costs that are smooth or full of ties.
+type Shape = level | noise | ramp | long_tail | spike | wide_bell | narrow_bell
+type Listing = rising | falling | shuffled
+type Cost = line | circle | squared | capped | unit | grid
+
+fn drawn<T: Copy>(edit rng: random.Rng, choices: [T]) -> T { choices[rng.below(choices.size)] }
+
+// Spreads `size` bins evenly from 0 up to `span`.
+fn drawn_histogram(edit rng: random.Rng, size: Size, span: Size) -> (Text, Histogram<Int>) {
+  (shape, listing) = (drawn(edit rng, Shape.all), drawn(edit rng, Listing.all))
+  center = rng.below(size)
+  var pairs = List.filled_by(
+    size,
+    at => (
+      at * span / size,
+      match shape {
+        :level => 1
+        :noise => 1 + rng.below(1000)
+        :ramp => 1 + at
+        :long_tail => 1 + 1_000_000 / (1 + at)
+        :spike => if at == center { 9 * size } else { 1 }
+        :wide_bell => bell(at, center, 1 + size / 3)
+        :narrow_bell => bell(at, center, 1 + size / 12)
+      },
+    ),
+  )
+
+  match listing {
+    :rising => {}
+    :falling => pairs.reverse()
+    :shuffled => rng.shuffle(edit pairs)
+  }
+
+  ("{size} bins ({shape}, {listing})", Histogram<Int>.of(pairs).scaled_and_rounded(total))
+}
+
+fn capped_gap(from: Int, to: Int, cap: Int) -> Int { min((from - to).abs(), cap) }
+
+fn grid_gap(from: Int, to: Int, width: Int) -> Int {
+  squared_gap(from % width, to % width) + squared_gap(from / width, to / width)
+}
+
+fn is_drawn_problem_quick(edit rng: random.Rng, sources: Size, targets: Size) -> Bool {
+  span = max(sources, targets)
+  (from_name, from) = drawn_histogram(edit rng, sources, span)
+  (to_name, to) = drawn_histogram(edit rng, targets, span)
+  (cost, percent) = (drawn(edit rng, Cost.all), drawn(edit rng, [50, 95, 100]))
+  ground: Ground<Int> = match cost {
+    :line => line()
+    :circle => circle(span)
+    :squared => :custom(squared_gap)
+    :capped => :custom(capped_gap(_, _, 10))
+    :unit => :custom(capped_gap(_, _, 1))
+    :grid => :custom(grid_gap(_, _, span.isqrt()))
+  }
+
+  name = "{percent}% of {from_name} onto {to_name}, cost {cost}"
+  is_quick(name, from, to, ground, :exactly(total / 100 * percent))
+}
+
 fn main() -> u8 {
-  verdicts = [are_bell_curves_quick(), are_observations_quick()]
+  var verdicts: List<Bool> = [are_bell_curves_quick(), are_observations_quick()]
+  var rng = random.new(1)
+  for (sources, targets, count) in [(1000, 1000, 60), (30_000, 10, 15), (10, 30_000, 15)] {
+    for _ in 0..count {
+      verdicts.push(is_drawn_problem_quick(edit rng, sources, targets))
+    }
+  }
+
   if verdicts.has(false) { 1 } else { 0 }
 }
