@@ -1,5 +1,6 @@
 // The network simplex method, which solves a transport problem with any costs.
 
+import random
 import ./heights { Heights }
 import ./histogram { Mass }
 import ./problem { Costs, IndexMove, Problem }
@@ -7,17 +8,20 @@ import ./track { Track }
 import ./tree { Tree }
 
 // A move that isn't in the tree, and what each unit would save by taking it.
-type Pivot { from: Size, to: Size, saving: i128 }
+type Pivot { to: Size, saving: i128 }
 
-// The search for a pivot goes through the table of all sources and targets, a block at a time.
+// The search for pivots goes through the table of all sources and targets, a block at a time. A
+// block is a short stretch of one row, and the next is in another row. The moves that save anything
+// are often all in a few rows, and a search by whole rows would be slow to get to those.
 type Scan {
   columns: Size,
-  block_size: Size,
-  turns: List<Int>,  // For each row, how many pivots a block may give before the scan moves on.
-  row: Size = 0,
-  column: Size = 0,
-  turns_used: Int = 0,
+  turns: List<Size>,      // The row that has each turn of a round.
+  favorites: List<Size>,  // For each row, the column that was best on its last turn.
+  rng: random.Rng,
 }
+
+// Shorter blocks give poorer pivots, and longer ones take more time to find each.
+const block_size = 64
 
 // Returns the cheapest moves, and heights that show it.
 pub fn propose(problem: Problem) -> (List<IndexMove>, Heights) {
@@ -47,10 +51,8 @@ fn optimize(problem: Problem) -> (List<IndexMove>, Heights) {
   supply = with_extra(problem.supply, problem.demand.sum() - problem.required)
   demand = with_extra(problem.demand, problem.supply.sum() - problem.required)
   var tree = Tree.new(supply, demand)
-  var scan = Scan.new(supply, demand.size)
-  while scan.next_pivot(problem, tree) is some(Pivot { from, to, .. }) {
-    tree.pivot(from, supply.size + to, cost_with_extras(problem, from, to))
-  }
+  var scan = Scan.new(problem, supply, demand.size)
+  while scan.improve(problem, edit tree) {}
 
   var moves = List<IndexMove>()
   for node in 0..supply.size + demand.size {
@@ -81,35 +83,70 @@ inline fn cost_with_extras(problem: Problem, from: Size, to: Size) -> u64 {
   if is_real_source or is_real_target { 0 } else { 1 }
 }
 
-// A heavy source needs an edge to many targets, so it gets turns in proportion to its mass. With
-// only one, each of those edges would take a pass over the whole table.
-fn Scan.new(supply: [Mass], columns: Size) -> Scan {
-  block_size = min((supply.size * columns).isqrt(), columns)
+// A heavy source needs an edge to many targets, so it gets extra turns in proportion to its mass.
+fn Scan.new(problem: Problem, supply: [Mass], columns: Size) -> Scan {
   total = supply.sum(mass => i128(mass))
-  Scan { columns, block_size, turns: supply.map(mass => Int(i128(mass) * block_size / total)) }
+  var turns = List<Size>()
+  for from, mass in supply {
+    turns.grow_by(Size(1 + i128(mass) * supply.size / total), from)
+  }
+
+  favorites = List.filled_by(supply.size, from => cheapest_target(problem, from))
+
+  // The seed is fixed, so that the same problem always gets the same plan.
+  Scan { columns, turns, favorites, rng: random.new(1) }
 }
 
-// Returns the best pivot in the next block that has one, or none if no block does. That takes
-// more pivots than finding the best of all would, but far less time.
-fn Scan.next_pivot(edit self, problem: Problem, tree: Tree) -> Pivot? {
-  rows = @turns.size
-  target_heights = tree.target_heights()
-  var best = Pivot { from: 0, to: 0, saving: 0 }, seen = 0
-  while seen < rows * @columns and best.saving == 0 {
-    (from, end) = (@row, min(@column + @block_size, @columns))
-    height = tree.source_height(from)
-    for to in @column..end {
-      saving = height - target_heights[to] - cost_with_extras(problem, from, to)
-      if saving > best.saving { best = Pivot { from, to, saving } }
-    }
+// The extra target is free for every real source, so it's left out unless there's no other.
+fn cheapest_target(problem: Problem, from: Size) -> Size {
+  var cheapest: Size = 0, least = u64.max_value()
+  for to in 0..problem.demand.size {
+    cost = cost_with_extras(problem, from, to)
+    if cost < least { (cheapest, least) = (to, cost) }
+  }
 
-    seen += end - @column
-    @turns_used += 1
-    if best.saving == 0 or @turns_used >= @turns[from] {
-      (@row, @column) = if end < @columns { (from, end) } else { ((from + 1) % rows, 0) }
-      @turns_used = 0
+  cheapest
+}
+
+// Goes through the whole table, and makes the best pivot of each block that has one. That takes
+// more pivots than finding the best of all would, but far less time. Returns whether it made any.
+fn Scan.improve(edit self, problem: Problem, edit tree: Tree) -> Bool {
+  // In any fixed order, pass after pass can make the same few pivots and move almost nothing.
+  @rng.shuffle(edit @turns)
+
+  // Each round takes every turn one block further along its row.
+  (rows, rounds) = (@favorites.size, @columns.ceil_div(block_size))
+  var has_pivoted = false
+  for round in 0..rounds {
+    for turn, from in @turns {
+      start = (turn + round) % rounds * block_size
+      Pivot { to, saving } = @best_in_block(problem, tree, from, start)
+      @favorites[from] = to
+      if saving > 0 {
+        tree.pivot(from, rows + to, cost_with_extras(problem, from, to))
+        has_pivoted = true
+      }
     }
   }
 
-  if best.saving > 0 { best } else { none }
+  has_pivoted
+}
+
+// The row's favorite is tried too, since the move that came nearest to saving something is often
+// the next that does. The source's edge to its parent is passed over, because it always saves 0 and
+// would crowd that move out.
+inline fn Scan.best_in_block(self, problem: Problem, tree: Tree, from: Size, start: Size) -> Pivot {
+  (height, target_heights) = (tree.source_height(from), tree.target_heights())
+  (favorite, parent) = (@favorites[from], tree.parent_target(from))
+  var best = Pivot { to: favorite, saving: i128.min_value() }
+  if favorite != parent {
+    best.saving = height - target_heights[favorite] - cost_with_extras(problem, from, favorite)
+  }
+
+  for to in start..min(start + block_size, @columns) {
+    saving = height - target_heights[to] - cost_with_extras(problem, from, to)
+    if saving > best.saving and to != parent { best = Pivot { to, saving } }
+  }
+
+  best
 }

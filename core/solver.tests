@@ -86,3 +86,17 @@ test "problems of any shape agree with a minimum cost flow" (seed: u64) {
     expect solve(problem).distance == cost_of_cheapest_flow(problem)
   }
 }
+
+// The scan takes a row in blocks of 64, and a partial match adds a column.
+test "rows that end at or near the end of a block agree with a minimum cost flow" {
+  columns = each(63, 64, 65, 128, 129)
+  var rng = random.new(columns)
+  supply = List.filled_by(columns + 3, _ => Mass(1 + rng.below(4)))
+  demand = List.filled_by(columns, _ => Mass(1 + rng.below(4)))
+  rows = supply.map(_ => demand.map(_ => u64(rng.below(1000))))
+  most = min(supply.sum(), demand.sum())
+  for required in [Int(most), most / 2] {
+    problem = Problem { supply, demand, required, costs: :by_table(rows) }
+    expect solve(problem).distance == cost_of_cheapest_flow(problem)
+  }
+}

@@ -47,6 +47,12 @@ pub fn Tree.source_height(self, source: Size) -> i128 {
   @heights[@nodes[source].parent] + @nodes[source].edge.cost
 }
 
+// The target that a source hangs from, or none if it hangs from the root.
+pub fn Tree.parent_target(self, source: Size) -> Size? {
+  parent = @nodes[source].parent
+  if parent == @nodes.size - 1 { none } else { parent - @source_count }
+}
+
 pub fn Tree.target_heights(self) -> [i128] { @heights[@source_count..@heights.size - 1] }
 
 // Returns the source and the target that a node's edge joins, and its mass, unless it carries none.
