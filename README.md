@@ -74,7 +74,7 @@ These rough times are on one core. They're from bench/main.stet, apart from the 
 The bounds see a shift best. They skip little if the histograms only differ in shape, and they still call a custom cost for every pair of bins.
 
 ## What's proved
-- A lower bound is never above the distance.
+- A lower bound is never negative, or above the distance.
 - Skipping never changes the neighbors. A search returns the candidates, the order and the plans that calling `plan` on every candidate and sorting would.
 - A comparison is refused exactly when the amount doesn't suit the totals, or a move between two bins that hold mass has a negative cost. The refusal names a fault that's really there, and a bound is refused for the same reason as its plan.
 - A search is refused exactly when one of its comparisons would be. It names the first such candidate, with the reason that `plan` gives for it.
@@ -96,7 +96,7 @@ The proofs are checked for Int bins with any cost or position function, and thos
 - The solvers finish and pass that check. Distances are compared with an exhaustive search and with a minimum cost flow.
 - The simplex method is about as quick as the table above says, on problems of many shapes. It has no proved limit.
 - No arithmetic overflows, even at the largest masses, positions and custom costs.
-- The bounds are tight enough to skip anything, and are never negative. A bound of 0 would meet the proofs.
+- The bounds are tight enough to skip anything. A bound of 0 would meet the proofs.
 - The count of skipped candidates is right.
 - Two listings have at most one move between them.
 - A ground is never asked about an empty bin.

@@ -113,6 +113,7 @@ pub fn lower_bound<Bin: Owned + Copy>(
 ) -> i128 fails CompareError {
   claim fails == not can_compare(from, to, ground, amount)
   claim if fails reason { plan(from, to, ground, amount) fails reason }
+  claim if succeeds { result >= 0 }
   claim if succeeds and plan(from, to, ground, amount) returns found { result <= found.distance }
 
   bounds.lower_bound(problem_of(from, to, ground, amount))

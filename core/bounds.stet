@@ -6,6 +6,7 @@ import ./problem { Problem }
 import ./track { Track, is_on_track }
 
 pub fn lower_bound(problem: Problem) -> i128 {
+  claim result >= 0
   claim is_lower_bound(result, problem)
 
   if problem.required == 0 { return 0 }
@@ -18,6 +19,7 @@ pub fn lower_bound(problem: Problem) -> i128 {
 // A line's landmark is at its far end, which gives the total mass times the distance between the
 // two means. A circle has two, a quarter turn apart, since each is blind to a shift across itself.
 fn track_bound(problem: Problem, track: Track) -> i128 {
+  claim result >= 0
   claim if identical(problem.costs, :by_track(track)) { is_lower_bound(result, problem) }
 
   lap = track.circumference else return landmark_bound(problem, track, Int.min_value())
@@ -27,6 +29,7 @@ fn track_bound(problem: Problem, track: Track) -> i128 {
 // A unit has to travel at least as far as it gets closer to a landmark, or further from it.
 fn landmark_bound(problem: Problem, track: Track, landmark: Int) -> i128 {
   require is_on_track(landmark, track.circumference)
+  claim result >= 0
   claim if identical(problem.costs, :by_track(track)) { is_lower_bound(result, problem) }
 
   inward = Heights {
@@ -46,6 +49,7 @@ fn landmark_bound(problem: Problem, track: Track, landmark: Int) -> i128 {
 // the nearest bin, which suits histograms with different bins. If they share their bins, that's
 // nothing, and it takes a slope to see that the mass has shifted.
 fn general_bound(problem: Problem) -> i128 {
+  claim result >= 0
   claim is_lower_bound(result, problem)
 
   level = List.filled(problem.supply.size, i128(0))

@@ -42,6 +42,7 @@ pub fn Heights.check_fair(self, problem: Problem) -> Bool {
 // The least total drop of any plan, which takes from the lowest sources and fills the highest
 // targets.
 pub fn Heights.least_work(self, problem: Problem) -> i128 {
+  claim result >= 0
   claim if @is_fair(problem) { is_lower_bound(result, problem) }
 
   if problem.required == 0 { return 0 }
