@@ -79,7 +79,7 @@ The bounds see a shift best. They skip little if the histograms only differ in s
 - A comparison is refused exactly when the amount doesn't suit the totals, or a move between two bins that hold mass has a negative cost. The refusal names a fault that's really there, and a bound is refused for the same reason as its plan.
 - A search is refused exactly when one of its comparisons would be. It names the first such candidate, with the reason that `plan` gives for it.
 - A plan's moves are in the order of their sources and then their targets, as the histograms list them.
-- `Histogram.of` and `from_counts` give each bin the mass that was listed for it. They're refused exactly when a mass is negative or the total doesn't fit in an Int.
+- `Histogram.of` and `from_counts` give each bin the mass that was listed for it, and keep the order of the listings. They're refused exactly when a mass is negative or the total doesn't fit in an Int, and name the first negative mass.
 - `line()` and `circle(circumference)` cost the gap between the bins, by the shorter way on a circle.
 - A scaled histogram has exactly the total that was asked for, and each bin's mass, over all of its listings, is less than 1 from its exact share.
 - It lists each bin once, in the order in which the bins first get mass, and leaves out only those that round to nothing. Each running total in that order is its exact share, rounded to the nearest whole number and up at a half.
@@ -100,5 +100,4 @@ The proofs are checked for Int bins with any cost or position function, and thos
 - The count of skipped candidates is right.
 - Two listings have at most one move between them.
 - A ground is never asked about an empty bin.
-- `from_counts` lists its bins in order, and reports the first negative count.
 - Scaling float bins doesn't compile.

@@ -37,7 +37,25 @@ pub fn from_counts(counts: [Int]) -> Histogram<Int> fails HistogramError {
     every bin: Int { result.mass_at(bin) == (counts.get(bin) else 0) }
   }
 
-  Histogram.of(List.filled_by(counts.size, bin => (Int(bin), counts[bin])))
+  claim if succeeds {
+    result.bins == range_list(0, counts.size).filter(bin => counts[bin] > 0)
+  }
+
+  claim if fails error {
+    if counts.find_where(count => count < 0) is some(first) {
+      error == :negative_mass(first)
+    } else {
+      error == :total_too_large
+    }
+  }
+
+  pairs = List.filled_by(counts.size, bin => (Int(bin), counts[bin]))
+  prove every n in 0..=pairs.size {
+    pairs[..n].filter(pair => pair.1 > 0).map(pair => pair.0)
+      == range_list(0, n).filter(bin => counts[bin] > 0)
+  }
+
+  Histogram.of(pairs)
 }
 
 // The ground for bins that are their own positions on a line.
