@@ -3,7 +3,7 @@
 import earthmover { Amount, Ground, Histogram, circle, from_counts, line, plan }
 import random
 
-// The slowest of these plans takes under half of this.
+// The limit for up to a million pairs of bins. The slowest such plan here takes under half of it.
 const most_sorts = 40
 
 // Machines differ, so the unit of time is a sort of a million numbers, which is timed afresh.
@@ -29,11 +29,12 @@ fn is_quick(
   to: Histogram<Int>,
   ground: Ground<Int>,
   amount: Amount,
+  limit: Int = most_sorts,
 ) -> Bool {
   for _ in 0..2 {
     sorts = sorts_to_plan(from, to, ground, amount)
-    if sorts <= F64(most_sorts) { return true }
-    Log.line("{name}: took as long as {sorts.to_fixed(0)} sorts, and may take {most_sorts}")
+    if sorts <= F64(limit) { return true }
+    Log.line("{name}: took as long as {sorts.to_fixed(0)} sorts, and may take {limit}")
   }
 
   false
@@ -66,6 +67,14 @@ fn are_observations_quick() -> Bool {
   observed = Histogram<Int>.of(List.filled_by(30_000, _ => (rng.below(24), 1)))
   tally = from_counts(List.filled_by(24, hour => 1 + hour * 110))
   is_quick("30,000 observations onto a tally", observed, tally, :custom(squared_gap), :lighter)
+}
+
+// Nearly all of the mass stays behind. There are 400 million pairs, so this has a higher limit.
+fn is_small_amount_quick() -> Bool {
+  var rng = random.new(1)
+  from = from_counts(List.filled_by(20_000, _ => 1 + rng.below(1000)))
+  to = from_counts(List.filled_by(20_000, _ => 1 + rng.below(1000)))
+  is_quick("one unit from 20,000 bins", from, to, line(), :exactly(1), limit: 250)
 }
 
 // Bins that are scattered at random are the easy case. So these problems have smooth or lopsided
@@ -130,7 +139,11 @@ fn is_drawn_problem_quick(edit rng: random.Rng, sources: Size, targets: Size) ->
 }
 
 fn main() -> u8 {
-  var verdicts: List<Bool> = [are_bell_curves_quick(), are_observations_quick()]
+  var verdicts: List<Bool> = [
+    are_bell_curves_quick(),
+    are_observations_quick(),
+    is_small_amount_quick(),
+  ]
   var rng = random.new(1)
   for (sources, targets, count) in [(1000, 1000, 60), (30_000, 10, 15), (10, 30_000, 15)] {
     for _ in 0..count {
