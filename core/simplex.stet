@@ -15,6 +15,7 @@ type Pivot { to: Size, saving: i128 }
 // are often all in a few rows, and a search by whole rows would be slow to get to those.
 type Scan {
   columns: Size,
+  heaviest: Size,         // The column of the target with the most mass.
   turns: List<Size>,      // The row that has each turn of a round.
   favorites: List<Size>,  // For each row, the column that was best on its last turn.
   rng: random.Rng,
@@ -51,7 +52,7 @@ fn optimize(problem: Problem) -> (List<IndexMove>, Heights) {
   supply = with_extra(problem.supply, problem.demand.sum() - problem.required)
   demand = with_extra(problem.demand, problem.supply.sum() - problem.required)
   var tree = Tree.new(supply, demand)
-  var scan = Scan.new(problem, supply, demand.size)
+  var scan = Scan.new(problem, supply, demand)
   while scan.improve(problem, edit tree) {}
 
   var moves = List<IndexMove>()
@@ -84,7 +85,7 @@ inline fn cost_with_extras(problem: Problem, from: Size, to: Size) -> u64 {
 }
 
 // A heavy source needs an edge to many targets, so it gets extra turns in proportion to its mass.
-fn Scan.new(problem: Problem, supply: [Mass], columns: Size) -> Scan {
+fn Scan.new(problem: Problem, supply: [Mass], demand: [Mass]) -> Scan {
   total = supply.sum(mass => i128(mass))
   var turns = List<Size>()
   for from, mass in supply {
@@ -92,9 +93,10 @@ fn Scan.new(problem: Problem, supply: [Mass], columns: Size) -> Scan {
   }
 
   favorites = List.filled_by(supply.size, from => cheapest_target(problem, from))
+  heaviest = demand.find_max_by(mass => mass) else 0  // With no targets, nothing is scanned.
 
   // The seed is fixed, so that the same problem always gets the same plan.
-  Scan { columns, turns, favorites, rng: random.new(1) }
+  Scan { columns: demand.size, heaviest, turns, favorites, rng: random.new(1) }
 }
 
 // The extra target is free for every real source, so it's left out unless there's no other.
@@ -132,15 +134,17 @@ fn Scan.improve(edit self, problem: Problem, edit tree: Tree) -> Bool {
   has_pivoted
 }
 
-// The row's favorite is tried too, since the move that came nearest to saving something is often
-// the next that does. The source's edge to its parent is passed over, because it always saves 0 and
-// would crowd that move out.
+// Two more columns are tried with each block. The row's favorite came nearest to saving something,
+// so it's often the next that does, and the heaviest target needs an edge from many sources. The
+// edge to the source's parent is passed over, because it always saves 0 and would stay the
+// favorite.
 inline fn Scan.best_in_block(self, problem: Problem, tree: Tree, from: Size, start: Size) -> Pivot {
   (height, target_heights) = (tree.source_height(from), tree.target_heights())
   (favorite, parent) = (@favorites[from], tree.parent_target(from))
   var best = Pivot { to: favorite, saving: i128.min_value() }
-  if favorite != parent {
-    best.saving = height - target_heights[favorite] - cost_with_extras(problem, from, favorite)
+  for to in [favorite, @heaviest] {
+    saving = height - target_heights[to] - cost_with_extras(problem, from, to)
+    if saving > best.saving and to != parent { best = Pivot { to, saving } }
   }
 
   for to in start..min(start + block_size, @columns) {
