@@ -1,7 +1,9 @@
 # Notes
 
 ## Open questions
-None.
+- **Should a partial match on a line or a circle have a shortcut too?** It uses the general solver. Two noisy histograms of 5,000 bins take about 10 s with `:lighter`, and 20,000 bins take minutes, where `:all` takes milliseconds. A shortcut would be a new solver. Scaling to equal totals is quick, but answers another question.
+- **Should a comparison add up a repeated bin first?** Each listing is treated as a bin, and gets its own moves. With a custom cost, 15,000 observations a side of 24 hours take 20 s and 1.7 GB, and their tallies take 1 ms. Adding them up would change the moves, and would need bins that can be a Map's keys.
+- **Should the bounds see more than a shift?** On a line they only compare the means, so a search of 20,000 histograms with the same mean skips none. With a squared cost, the bound for two bell curves that share their bins can be 0, even if their peaks are far apart. The neighbors are still right. Tighter bounds would take longer for every candidate.
 
 ## Rules that must always hold
 1. A plan moves exactly the required mass.
@@ -26,3 +28,4 @@ None.
 - A search for more neighbors than there are candidates returns them all.
 - A scaled histogram lists each bin once, in the order in which the bins first get mass. Each running total in that order is its exact share, rounded to the nearest whole number, and up at a half.
 - An empty histogram can only be scaled to a total of 0.
+- A negative total for scaling, or a circumference below 1, is the caller's mistake, and causes a panic and not a failure.

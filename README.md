@@ -60,18 +60,20 @@ The **amount** says how much mass moves. The distance is the total work, and isn
 ## Speed
 Empty bins cost nothing. Moving everything on a line or a circle takes about as long as sorting the bins. Anything else, including a partial match on a line or a circle, uses the network simplex method. Its time grows faster than the number of pairs of bins, and a custom cost keeps 8 to 16 bytes for each pair. Scaling takes time in proportion to the listings, and well under a second for a million, whether or not they repeat.
 
+In a comparison, each listing of a repeated bin takes as much time and memory as a bin of its own. So tally raw observations first, which `histogram.scaled_and_rounded(histogram.total)` does without changing any bin's mass.
+
 These rough times are on one core. They're from bench/main.stet, apart from the smooth curves, which are like those in test/speed.stet.
 
 | Job | Time |
 |-|-|
 | A plan for 1,000,000 bins a side, on a line or a circle | 1 s |
-| A plan for 2,000 bins a side, with a custom cost or a partial match | 1 s, or up to 4 s for smooth curves |
+| A plan for 2,000 bins a side, with a custom cost or a partial match | 1 s, or up to 5 s for smooth curves |
 | The same for 20,000 bins against 10 | 0.1 s |
 | The 10 nearest of 10,000 histograms of 256 bins, on a line | 70 ms, with 97% skipped |
 | The 10 nearest of 2,000 pictures of 8 by 8, by city-block cost | 50 ms, with 99% skipped |
 | The same, by squared distance | 280 ms, with 44% skipped |
 
-The bounds see a shift best. They skip little if the histograms only differ in shape, and they still call a custom cost for every pair of bins.
+The bounds see a shift best. They skip little if the histograms only differ in shape, and with a custom cost or a partial match they still look at every pair of bins.
 
 ## What's proved
 - A lower bound is never negative, or above the distance.
@@ -94,7 +96,7 @@ The proofs are checked for Int bins with any cost or position function, and thos
 
 **Only tested:**
 - The solvers finish and pass that check. Distances are compared with an exhaustive search and with a minimum cost flow.
-- The simplex method is about as quick as the table above says, on problems of many shapes. It has no proved limit.
+- The simplex method is quick on problems of many shapes. The test allows several times as long as they take, and no limit is proved.
 - No arithmetic overflows, even at the largest masses, positions and custom costs.
 - The bounds are tight enough to skip anything. A bound of 0 would meet the proofs.
 - The count of skipped candidates is right.
