@@ -1,10 +1,5 @@
 # Notes
 
-## Open questions
-- **Should a partial match on a line or a circle have a shortcut too?** It uses the general solver. Two noisy histograms of 5,000 bins take about 10 s with `:lighter`, and 20,000 bins take minutes, where `:all` takes milliseconds. A shortcut would be a new solver. Scaling to equal totals is quick, but answers another question.
-- **Should a comparison add up a repeated bin first?** Each listing is treated as a bin, and gets its own moves. With a custom cost, 15,000 observations a side of 24 hours take 20 s and 1.7 GB, and their tallies take 1 ms. Adding them up would change the moves, and would need bins that can be a Map's keys.
-- **Should the bounds see more than a shift?** On a line they only compare the means, so a search of 20,000 histograms with the same mean skips none. With a squared cost, the bound for two bell curves that share their bins can be 0, even if their peaks are far apart. The neighbors are still right. Tighter bounds would take longer for every candidate.
-
 ## Rules that must always hold
 1. A plan moves exactly the required mass.
 2. A plan never takes more from a bin than it holds, or brings a bin more than the target has there.
@@ -14,6 +9,9 @@
 6. Skipping by bounds never changes which neighbors are returned, or their order.
 7. After scaling, each bin's mass, over all of its listings, is less than 1 from its exact share.
 8. A scaled histogram has exactly the total that was asked for.
+9. Size never matters by shape. Multiplying every mass of a histogram by the same positive whole number, if its total still fits, changes no plan, neighbor or refusal.
+10. A plan by shape moves exactly the share, takes from or brings to no bin more than its part of the whole, is the cheapest, and costs exactly its distance.
+11. A search by shape returns just what planning every candidate, dropping those beyond the limit, sorting exactly and keeping the count would.
 
 ## Other rules
 - A histogram's masses can't be negative, and their total has to fit in an Int. If both are wrong, or several masses are, the first negative one is reported.
@@ -25,7 +23,11 @@
 - On a circle, positions that are whole laps apart are the same place.
 - In a search, mass moves from the query to the candidate, which matters if the cost isn't symmetric.
 - A search fails on the first candidate that can't be compared, even one that would have been skipped, and even if the count is 0.
-- A search for more neighbors than there are candidates returns them all.
+- A search with no candidates never fails, even with a bad share or an empty query.
+- A search for more neighbors than there are candidates returns them all, apart from any beyond its limit.
+- A candidate counts as skipped if it was never planned. One whose bound is beyond the limit is skipped, and one that's planned and then found to be beyond it isn't.
+- A common total is the smallest positive total at which the share and every listing of both histograms are whole. So splitting a bin into two listings can raise it, and a share of 0 is still refused if it's too large.
+- A comparison by shape is refused for the first of these: a share outside 0 to 1, an empty source, an empty target, a common total that doesn't fit in an Int, and a negative cost.
 - A scaled histogram lists each bin once, in the order in which the bins first get mass. Each running total in that order is its exact share, rounded to the nearest whole number, and up at a half.
 - An empty histogram can only be scaled to a total of 0.
-- A negative total for scaling, or a circumference below 1, is the caller's mistake, and causes a panic and not a failure.
+- A negative total for scaling, or a circumference or a denominator below 1, is the caller's mistake, and causes a panic and not a failure.

@@ -58,9 +58,9 @@ The **amount** says how much mass moves. The distance is the total work, and isn
 | `:exactly(mass)` | That many units, whichever are cheapest. It's refused if either side has fewer |
 
 ## Speed
-Empty bins cost nothing. Moving everything on a line or a circle takes about as long as sorting the bins. Anything else, including a partial match on a line or a circle, uses the network simplex method. Its time grows faster than the number of pairs of bins, and a custom cost keeps 8 to 16 bytes for each pair. Scaling takes time in proportion to the listings, and well under a second for a million, whether or not they repeat.
+Empty bins cost nothing. Moving everything on a line or a circle takes about as long as sorting the bins. Anything else, including a partial match on a line or a circle, uses the network simplex method. Its time grows faster than the number of pairs of bins, and a custom cost keeps 8 to 16 bytes for each pair. A partial match on a line takes about 10 s for 5,000 bins a side, and minutes for 20,000. Scaling takes time in proportion to the listings, and well under a second for a million, whether or not they repeat.
 
-In a comparison, each listing of a repeated bin takes as much time and memory as a bin of its own. So tally raw observations first, which `histogram.scaled_and_rounded(histogram.total)` does without changing any bin's mass.
+In a comparison, each listing of a repeated bin takes as much time and memory as a bin of its own. With a custom cost, 15,000 observations a side take 20 s and 1.7 GB. So tally raw observations first, which `histogram.scaled_and_rounded(histogram.total)` does without changing any bin's mass.
 
 These rough times are on one core. They're from bench/main.stet, apart from the smooth curves, which are like those in test/speed.stet.
 
@@ -73,7 +73,7 @@ These rough times are on one core. They're from bench/main.stet, apart from the 
 | The 10 nearest of 2,000 pictures of 8 by 8, by city-block cost | 50 ms, with 99% skipped |
 | The same, by squared distance | 280 ms, with 44% skipped |
 
-The bounds see a shift best. They skip little if the histograms only differ in shape, and with a custom cost or a partial match they still look at every pair of bins.
+The bounds see a shift best. When everything moves on a line they only compare the means, so a search of histograms with the same mean may skip none. With a squared cost, the bound for two histograms that share their bins can be 0. With a custom cost or a partial match, a bound still looks at every pair of bins.
 
 ## What's proved
 - A lower bound is never negative, or above the distance.
