@@ -4,6 +4,7 @@ pub module
 
 import ./core/bounds
 import ./core/comparison { can_compare, is_true_reason, problem_of }
+import ./core/fraction
 import ./core/heights { is_lower_bound }
 import ./core/histogram
 import ./core/plans { follows_listings, plan_of }
@@ -22,6 +23,8 @@ pub type Move<Bin> = plans.Move<Bin>
 pub type Plan<Bin> = plans.Plan<Bin>
 pub type Neighbor<Bin> = ranking.Neighbor<Bin>
 pub type Ranking<Bin> = ranking.Ranking<Bin>
+pub type Fraction = fraction.Fraction
+pub type Denominator = fraction.Denominator
 
 // The first candidate that can't be compared with the query, and why.
 pub data CandidateError { index: Size, reason: CompareError }
