@@ -9,6 +9,7 @@ import ./core/heights { is_lower_bound }
 import ./core/histogram
 import ./core/plans { follows_listings, plan_of }
 import ./core/ranking { all_precede, is_in_order, is_listed, rank }
+import ./core/shape { in_common_units }
 import ./core/solver { solve }
 import ./core/track { distance_around }
 
@@ -25,6 +26,8 @@ pub type Neighbor<Bin> = ranking.Neighbor<Bin>
 pub type Ranking<Bin> = ranking.Ranking<Bin>
 pub type Fraction = fraction.Fraction
 pub type Denominator = fraction.Denominator
+pub type ShapeError = shape.ShapeError
+pub type ShapePlan<Bin> = plans.ShapePlan<Bin>
 
 // The first candidate that can't be compared with the query, and why.
 pub data CandidateError { index: Size, reason: CompareError }
@@ -207,4 +210,21 @@ pub fn nearest<Bin: Owned + Copy>(
       panic("a candidate that has a bound has a plan")
     },
   )
+}
+
+// Returns the cheapest way to move a share of `from` into the shape of `to`, where each of them
+// weighs exactly 1.
+pub fn plan_by_shape<Bin: Owned + Copy>(
+  from: Histogram<Bin>,
+  to: Histogram<Bin>,
+  ground: Ground<Bin>,
+  share: Fraction = Fraction(1, 1),
+) -> ShapePlan<Bin> fails ShapeError {
+  (source, target, mass) = in_common_units(from, to, share)
+  found = plan(source, target, ground, :exactly(mass)) catch reason { fail shape.refusal(reason) }
+  ShapePlan {
+    distance: Fraction(found.distance, source.total),
+    common_total: source.total,
+    moves: found.moves,
+  }
 }

@@ -169,6 +169,31 @@ fn Histogram.tally<Bin: Owned + Copy + Key>(self) -> List<(Bin, Int)> {
   sums.into_list()
 }
 
+// Returns the smallest positive total that the histogram can be scaled to without rounding a
+// listing. The other such totals are its multiples.
+internal fn Histogram.least_total(self) -> Mass {
+  require @total > 0
+
+  var divisor = @total
+  for mass in @masses {
+    if divisor == 1 { break }
+    divisor = divisor.gcd(mass)
+  }
+
+  @total / divisor
+}
+
+// Returns the same listings, each with exactly the same part of another total.
+internal fn Histogram.scaled_exactly(self, total: Mass) -> Histogram<Bin> {
+  require @total > 0
+  require total % @least_total() == 0
+
+  // Dividing first keeps each mass within an Int.
+  common = total.gcd(@total)
+  (divisor, factor) = (@total / common, total / common)
+  Histogram { bins: @bins, masses: @masses.map(mass => Mass(mass / divisor * factor)), total }
+}
+
 pub spec fn Histogram.mass_at(self, bin: Bin) -> Int {
   range_list(0, @bins.size).sum(at => if identical(@bins[at], bin) { @masses[at] } else { 0 })
 }

@@ -1,5 +1,6 @@
 // A solution as the caller sees it, with bins in place of their indexes.
 
+import ./fraction { Fraction }
 import ./heights { discounts_are_limited }
 import ./histogram { Histogram, Mass }
 import ./problem { IndexMove, Problem, is_in_listing_order }
@@ -10,6 +11,10 @@ pub data Move<Bin> { from: Bin, to: Bin, mass: Mass, work: i128 }
 
 // The moves that reshape one histogram into another. The distance is their total work.
 pub data Plan<Bin> { distance: i128, moves: List<Move<Bin>> }
+
+// The same, for histograms that each weigh 1. The moves are in units of 1 / `common_total`, so the
+// distance is their total work divided by that total.
+pub data ShapePlan<Bin> { distance: Fraction, common_total: Mass, moves: List<Move<Bin>> }
 
 pub fn plan_of<Bin: Owned + Copy>(
   solution: Solution,

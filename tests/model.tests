@@ -73,3 +73,23 @@ pub fn is_honest(
 }
 
 fn mass_at(piles: [(Int, Int)], bin: Int) -> Int { total(piles.filter(pile => pile.0 == bin)) }
+
+// Tries each total in turn, until `parts / whole` of it and every listing's part of it are whole.
+pub fn common_total(from: [(Int, Int)], to: [(Int, Int)], parts: Int, whole: Int) -> Int {
+  var common = 1
+  while common * parts % whole != 0
+      or not is_whole_at(from, common)
+      or not is_whole_at(to, common) {
+    common += 1
+  }
+
+  common
+}
+
+fn is_whole_at(piles: [(Int, Int)], common: Int) -> Bool {
+  piles.all(pile => pile.1 * common % total(piles) == 0)
+}
+
+pub fn scaled_to(piles: [(Int, Int)], common: Int) -> List<(Int, Int)> {
+  piles.map(((bin, mass)) => (bin, Int(i128(mass) * common / total(piles))))
+}
