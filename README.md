@@ -73,7 +73,7 @@ These rough times are on one core. They're from bench/main.stet, apart from the 
 | The 10 nearest of 2,000 pictures of 8 by 8, by city-block cost | 50 ms, with 99% skipped |
 | The same, by squared distance | 280 ms, with 44% skipped |
 
-The bounds see a shift best. When everything moves on a line they only compare the means, so a search of histograms with the same mean may skip none. With a squared cost, the bound for two histograms that share their bins can be 0. With a custom cost or a partial match, a bound still looks at every pair of bins.
+The bounds see a shift best. When everything moves on a line they do little more than compare the means, so a search of histograms with the same mean may skip none. With a squared cost, the bound for two histograms that share their bins can be 0. With a custom cost or a partial match, a bound still looks at every pair of bins.
 
 ## What's proved
 - A lower bound is never negative, or above the distance.

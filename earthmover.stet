@@ -228,3 +228,18 @@ pub fn plan_by_shape<Bin: Owned + Copy>(
     moves: found.moves,
   }
 }
+
+// Returns a fraction that's never above the distance by shape, more quickly than `plan_by_shape`.
+pub fn lower_bound_by_shape<Bin: Owned + Copy>(
+  from: Histogram<Bin>,
+  to: Histogram<Bin>,
+  ground: Ground<Bin>,
+  share: Fraction = Fraction(1, 1),
+) -> Fraction fails ShapeError {
+  (source, target, mass) = in_common_units(from, to, share)
+  work = lower_bound(source, target, ground, :exactly(mass)) catch reason {
+    fail shape.refusal(reason)
+  }
+
+  Fraction(work, source.total)
+}
