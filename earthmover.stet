@@ -202,14 +202,14 @@ pub fn nearest<Bin: Owned + Copy>(
     lower_bounds.push(bound)
   }
 
-  rank(
-    candidates,
-    lower_bounds,
-    count,
-    candidate => plan(query, candidate, ground, amount) catch _ {
+  (neighbors, skipped) = rank(lower_bounds, count, index => Neighbor<Bin> {
+    index,
+    plan: plan(query, candidates[index], ground, amount) catch _ {
       panic("a candidate that has a bound has a plan")
     },
-  )
+  })
+
+  Ranking { neighbors, skipped }
 }
 
 // Returns the cheapest way to move a share of `from` into the shape of `to`, where each of them

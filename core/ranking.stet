@@ -8,49 +8,62 @@ pub data Neighbor<Bin> { index: Size, plan: Plan<Bin> }
 // The neighbors, nearest first, and the number of candidates that a bound alone ruled out.
 pub data Ranking<Bin> { neighbors: List<Neighbor<Bin>>, skipped: Size }
 
-// A candidate's key is its lower bound until it has a plan, and then its distance.
-type Entry<Bin> { key: i128, index: Size, plan: Plan<Bin>? = none }
+// A neighbor of any kind, whose distance may be a whole number or a fraction.
+pub trait Ranked: Owned + Copy {
+  type Distance: Ordered + Plain
+  candidate(self) -> Size
+  distance(self) -> Self.Distance
+}
 
-// Returns the first `count` candidates, by distance and then by index.
+pub Neighbor<Bin: Owned + Copy> is Ranked {
+  fn candidate(self) -> Size { @index }
+  fn distance(self) -> i128 { @plan.distance }
+}
+
+// A candidate's key is its lower bound until it has been planned, and then its distance.
+type Entry<Found: Ranked> { key: Found.Distance, index: Size, planned: Found? = none }
+
+// Returns the first `count` candidates, by distance and then by index, and the number that it never
+// planned. Each candidate has a bound, and `neighbor_at` plans the one at an index.
 //
 // It always works on the entry with the least key. If that's a distance, then every other candidate
 // is at least as far, solved or not, so it's the next neighbor.
-pub fn rank<Bin: Owned + Copy, Candidate>(
-  candidates: [Candidate],
-  bounds: [i128],
+pub fn rank<Found: Ranked>(
+  bounds: [Found.Distance],
   count: Size,
-  plan_for: fn(Candidate) -> Plan<Bin>,
-) -> Ranking<Bin> {
-  require bounds.size == candidates.size
-  spec are_bounds_true = every index, candidate in candidates {
-    if plan_for(candidate) returns found { bounds[index] <= found.distance }
+  neighbor_at: fn(Size) -> Found,
+) -> (List<Found>, Size) {
+  proved require every index in 0..bounds.size {
+    if neighbor_at(index) returns found { found.candidate() == index }
   }
 
-  claim result.neighbors.size == min(count, candidates.size)
-  claim if are_bounds_true { is_in_order(result.neighbors) }
-  claim every neighbor in result.neighbors {
-    neighbor.index < candidates.size
-      and if plan_for(candidates[neighbor.index]) returns found { identical(neighbor.plan, found) }
+  spec are_bounds_true = every index, bound in bounds {
+    if neighbor_at(index) returns found { bound <= found.distance() }
   }
 
-  claim every index, candidate in candidates {
-    if are_bounds_true
-        and not is_listed(result.neighbors, index)
-        and plan_for(candidate) returns found {
-      all_precede(result.neighbors, found.distance, index)
+  claim result.0.size == min(count, bounds.size)
+  claim if are_bounds_true { is_in_order(result.0) }
+  claim every neighbor in result.0 {
+    neighbor.candidate() < bounds.size
+      and if neighbor_at(neighbor.candidate()) returns found { identical(neighbor, found) }
+  }
+
+  claim every index in 0..bounds.size {
+    if are_bounds_true and not is_listed(result.0, index) and neighbor_at(index) returns found {
+      all_precede(result.0, found.distance(), index)
     }
   }
 
-  entries = List.filled_by(bounds.size, index => Entry<Bin> { key: bounds[index], index })
+  entries = List.filled_by(bounds.size, index => Entry<Found> { key: bounds[index], index })
   var queue = Heap.of(entries, comes_first)
-  var neighbors = List<Neighbor<Bin>>(), skipped = bounds.size
+  var neighbors = List<Found>(), skipped = bounds.size
   while neighbors.size < count {
     invariant is_heap(queue.items(), comes_first)
     invariant neighbors.size <= count and neighbors.size + queue.size == bounds.size
 
     // Each candidate is in the queue or among the neighbors, just once.
     invariant every index in 0..bounds.size {
-      entries_for(queue.items(), index) + neighbors.count(neighbor => neighbor.index == index) == 1
+      entries_for(queue.items(), index) + neighbors.count(each => each.candidate() == index) == 1
     }
 
     // The neighbors are in order, and ahead of everything in the queue.
@@ -61,9 +74,10 @@ pub fn rank<Bin: Owned + Copy, Candidate>(
     }
 
     invariant every entry in queue.items() {
-      if entry.plan is some(known) {
-        entry.key == known.distance
-          and if plan_for(candidates[entry.index]) returns found { identical(known, found) }
+      if entry.planned is some(known) {
+        entry.key == known.distance()
+          and entry.index == known.candidate()
+          and if neighbor_at(entry.index) returns found { identical(known, found) }
       } else {
         entry.key == bounds[entry.index]
       }
@@ -71,22 +85,20 @@ pub fn rank<Bin: Owned + Copy, Candidate>(
 
     // A plan stays with the candidate that it was made for.
     invariant every neighbor in neighbors {
-      neighbor.index < candidates.size
-        and if plan_for(candidates[neighbor.index]) returns found {
-          identical(neighbor.plan, found)
-        }
+      neighbor.candidate() < bounds.size
+        and if neighbor_at(neighbor.candidate()) returns found { identical(neighbor, found) }
     }
 
     spec before = queue.items()
     first = queue.pop(comes_first) else break
     proof one_entry_more(before, queue.items(), first)
-    Entry { index, plan, .. } = take first
+    Entry { index, planned, .. } = take first
     prove entries_for(queue.items(), index) == 0
-    if plan is some(known) {
-      neighbors.push(Neighbor { index, plan: known })
+    if planned is some(known) {
+      neighbors.push(known)
     } else {
-      found = plan_for(candidates[index])
-      solved = Entry { key: found.distance, index, plan: found }
+      found = neighbor_at(index)
+      solved = Entry<Found> { key: found.distance(), index, planned: found }
       spec rest = queue.items()
       spec added = solved
       queue.push(solved, comes_first)
@@ -99,36 +111,44 @@ pub fn rank<Bin: Owned + Copy, Candidate>(
     is_listed(neighbors, index) or any entry in queue.items() { entry.index == index }
   }
 
-  Ranking { neighbors, skipped }
+  (neighbors, skipped)
 }
 
-fn comes_first<Bin>(a: Entry<Bin>, b: Entry<Bin>) -> Bool {
+fn comes_first<Found: Ranked>(a: Entry<Found>, b: Entry<Found>) -> Bool {
   a.key < b.key or (a.key == b.key and a.index < b.index)
 }
 
 // Each of the neighbors is nearer than this candidate, or is as near and has a lower index.
-pub spec fn all_precede<Bin>(neighbors: [Neighbor<Bin>], distance: Int, index: Int) -> Bool {
+pub spec fn all_precede<Found: Ranked>(
+  neighbors: [Found],
+  distance: Found.Distance,
+  index: Int,
+) -> Bool {
   every neighbor in neighbors {
-    neighbor.plan.distance < distance
-      or (neighbor.plan.distance == distance and neighbor.index < index)
+    neighbor.distance() < distance
+      or (neighbor.distance() == distance and neighbor.candidate() < index)
   }
 }
 
-pub spec fn is_in_order<Bin>(neighbors: [Neighbor<Bin>]) -> Bool {
+pub spec fn is_in_order<Found: Ranked>(neighbors: [Found]) -> Bool {
   every at, neighbor in neighbors {
-    all_precede(neighbors[..at], neighbor.plan.distance, neighbor.index)
+    all_precede(neighbors[..at], neighbor.distance(), neighbor.candidate())
   }
 }
 
-pub spec fn is_listed<Bin>(neighbors: [Neighbor<Bin>], index: Int) -> Bool {
-  any neighbor in neighbors { neighbor.index == index }
+pub spec fn is_listed<Found: Ranked>(neighbors: [Found], index: Int) -> Bool {
+  any neighbor in neighbors { neighbor.candidate() == index }
 }
 
-spec fn entries_for<Bin>(entries: [Entry<Bin>], index: Int) -> Int {
+spec fn entries_for<Found: Ranked>(entries: [Entry<Found>], index: Int) -> Int {
   entries.count(entry => entry.index == index)
 }
 
-proof fn one_entry_more<Bin>(longer: [Entry<Bin>], shorter: [Entry<Bin>], added: Entry<Bin>) {
+proof fn one_entry_more<Found: Ranked>(
+  longer: [Entry<Found>],
+  shorter: [Entry<Found>],
+  added: Entry<Found>,
+) {
   require is_permutation(longer, shorter + [added])
   claim every index: Int {
     entries_for(longer, index)

@@ -3,10 +3,13 @@ type Small = Int where 0 <= it <= 3
 // Each candidate is a bound, and how far its distance is above that.
 fn ranked(candidates: [(Small, Small)], count: Size) -> Ranking<Int> {
   bounds = candidates.map(candidate => i128(candidate.0))
-  rank(candidates, bounds, count, ((bound, excess)) => Plan<Int> {
-    distance: Int(bound) + excess,
-    moves: [],
-  })
+  (neighbors, skipped) = rank(bounds, count, index => neighbor_of(candidates, index))
+  Ranking { neighbors, skipped }
+}
+
+fn neighbor_of(candidates: [(Small, Small)], index: Size) -> Neighbor<Int> {
+  (bound, excess) = candidates[index]
+  Neighbor { index, plan: Plan<Int> { distance: Int(bound) + excess, moves: [] } }
 }
 
 test "a bound that ties with a neighbor is only skipped if its candidate comes later" {
@@ -30,11 +33,10 @@ test "a candidate that counts as skipped is never planned" (
   count: Small,
 ) {
   var planned = List<Int>()
-  indexes = List.filled_by(candidates.size, index => index)
-  ranking = rank(indexes, candidates.map(candidate => i128(candidate.0)), count, index => {
+  (_, skipped) = rank(candidates.map(candidate => i128(candidate.0)), count, index => {
     planned.push(index)
-    Plan<Int> { distance: Int(candidates[index].0) + candidates[index].1, moves: [] }
+    neighbor_of(candidates, index)
   })
 
-  expect planned.size == Set.of(planned).size and ranking.skipped == candidates.size - planned.size
+  expect planned.size == Set.of(planned).size and skipped == candidates.size - planned.size
 }
