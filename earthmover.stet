@@ -28,11 +28,20 @@ pub type Fraction = fraction.Fraction
 pub type Denominator = fraction.Denominator
 pub type ShapeError = shape.ShapeError
 pub type ShapePlan<Bin> = plans.ShapePlan<Bin>
+pub type ShapeNeighbor<Bin> = ranking.ShapeNeighbor<Bin>
+pub type ShapeRanking<Bin> = ranking.ShapeRanking<Bin>
 
 // The first candidate that can't be compared with the query, and why.
 pub data CandidateError { index: Size, reason: CompareError }
 
 CandidateError is Shown {
+  fn text(self) -> Text { "candidate {@index}: {@reason}" }
+}
+
+// The same, for a search by shape.
+pub data ShapeCandidateError { index: Size, reason: ShapeError }
+
+ShapeCandidateError is Shown {
   fn text(self) -> Text { "candidate {@index}: {@reason}" }
 }
 
@@ -242,4 +251,39 @@ pub fn lower_bound_by_shape<Bin: Owned + Copy>(
   }
 
   Fraction(work, source.total)
+}
+
+// Returns up to `count` of the candidates that are nearest to the query by shape, and none that's
+// further than the limit. Ties go to the earlier candidate. It fails if `plan_by_shape` would for
+// any candidate, even one that's too far away to be a neighbor.
+pub fn nearest_by_shape<Bin: Owned + Copy>(
+  query: Histogram<Bin>,
+  candidates: [Histogram<Bin>],
+  count: Size,
+  ground: Ground<Bin>,
+  share: Fraction = Fraction(1, 1),
+  limit: Fraction? = none,
+) -> ShapeRanking<Bin> fails ShapeCandidateError {
+  var lower_bounds = List<Fraction>()
+  for index, candidate in candidates {
+    bound = lower_bound_by_shape(query, candidate, ground, share) catch reason {
+      fail ShapeCandidateError { index, reason }
+    }
+
+    lower_bounds.push(bound)
+  }
+
+  (neighbors, skipped) = rank(
+    lower_bounds,
+    count,
+    index => ShapeNeighbor<Bin> {
+      index,
+      plan: plan_by_shape(query, candidates[index], ground, share) catch _ {
+        panic("a candidate that has a bound has a plan")
+      },
+    },
+    limit,
+  )
+
+  ShapeRanking { neighbors, skipped }
 }

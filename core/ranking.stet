@@ -1,12 +1,17 @@
 // Finds the nearest candidates, and solves as few of the others as their bounds allow.
 
-import ./plans { Plan }
+import ./fraction { Fraction }
+import ./plans { Plan, ShapePlan }
 
 // A candidate, by its index in the collection, and the plan that moves the query onto it.
 pub data Neighbor<Bin> { index: Size, plan: Plan<Bin> }
 
 // The neighbors, nearest first, and the number of candidates that a bound alone ruled out.
 pub data Ranking<Bin> { neighbors: List<Neighbor<Bin>>, skipped: Size }
+
+// The same two, for a search by shape.
+pub data ShapeNeighbor<Bin> { index: Size, plan: ShapePlan<Bin> }
+pub data ShapeRanking<Bin> { neighbors: List<ShapeNeighbor<Bin>>, skipped: Size }
 
 // A neighbor of any kind, whose distance may be a whole number or a fraction.
 pub trait Ranked: Owned + Copy {
@@ -20,11 +25,16 @@ pub Neighbor<Bin: Owned + Copy> is Ranked {
   fn distance(self) -> i128 { @plan.distance }
 }
 
+pub ShapeNeighbor<Bin: Owned + Copy> is Ranked {
+  fn candidate(self) -> Size { @index }
+  fn distance(self) -> Fraction { @plan.distance }
+}
+
 // A candidate's key is its lower bound until it has been planned, and then its distance.
 type Entry<Found: Ranked> { key: Found.Distance, index: Size, planned: Found? = none }
 
-// Returns the first `count` candidates, by distance and then by index, and the number that it never
-// planned. Each candidate has a bound, and `neighbor_at` plans the one at an index.
+// Returns the first `count` candidates within the limit, by distance and then by index, and the
+// number that it never planned. Each candidate has a bound, and `neighbor_at` plans one of them.
 //
 // It always works on the entry with the least key. If that's a distance, then every other candidate
 // is at least as far, solved or not, so it's the next neighbor.
@@ -32,6 +42,7 @@ pub fn rank<Found: Ranked>(
   bounds: [Found.Distance],
   count: Size,
   neighbor_at: fn(Size) -> Found,
+  limit: Found.Distance? = none,
 ) -> (List<Found>, Size) {
   proved require every index in 0..bounds.size {
     if neighbor_at(index) returns found { found.candidate() == index }
@@ -41,7 +52,9 @@ pub fn rank<Found: Ranked>(
     if neighbor_at(index) returns found { bound <= found.distance() }
   }
 
-  claim result.0.size == min(count, bounds.size)
+  claim result.0.size <= count
+  claim if limit is none { result.0.size == min(count, bounds.size) }
+  claim every neighbor in result.0 { is_within(neighbor.distance(), limit) }
   claim if are_bounds_true { is_in_order(result.0) }
   claim every neighbor in result.0 {
     neighbor.candidate() < bounds.size
@@ -49,8 +62,11 @@ pub fn rank<Found: Ranked>(
   }
 
   claim every index in 0..bounds.size {
-    if are_bounds_true and not is_listed(result.0, index) and neighbor_at(index) returns found {
-      all_precede(result.0, found.distance(), index)
+    if are_bounds_true
+        and not is_listed(result.0, index)
+        and neighbor_at(index) returns found
+        and is_within(found.distance(), limit) {
+      result.0.size == count and all_precede(result.0, found.distance(), index)
     }
   }
 
@@ -92,7 +108,8 @@ pub fn rank<Found: Ranked>(
     spec before = queue.items()
     first = queue.pop(comes_first) else break
     proof one_entry_more(before, queue.items(), first)
-    Entry { index, planned, .. } = take first
+    Entry { key, index, planned } = take first
+    if limit is some(farthest) and key > farthest { break }
     prove entries_for(queue.items(), index) == 0
     if planned is some(known) {
       neighbors.push(known)
@@ -138,6 +155,10 @@ pub spec fn is_in_order<Found: Ranked>(neighbors: [Found]) -> Bool {
 
 pub spec fn is_listed<Found: Ranked>(neighbors: [Found], index: Int) -> Bool {
   any neighbor in neighbors { neighbor.candidate() == index }
+}
+
+pub spec fn is_within<Distance: Ordered + Plain>(distance: Distance, limit: Distance?) -> Bool {
+  if limit is some(farthest) { distance <= farthest } else { true }
 }
 
 spec fn entries_for<Found: Ranked>(entries: [Entry<Found>], index: Int) -> Int {

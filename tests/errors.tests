@@ -1,4 +1,6 @@
-import earthmover { CandidateError, CompareError, Fraction, HistogramError, ShapeError }
+import earthmover {
+  CandidateError, CompareError, Fraction, HistogramError, ShapeCandidateError, ShapeError,
+}
 
 test "a histogram's errors say what's wrong" {
   expect "{HistogramError.negative_mass(2)}" == "the mass at index 2 is negative"
@@ -20,4 +22,7 @@ test "the errors of a comparison by shape say what's wrong" {
   expect "{ShapeError.empty_target}" == "the target is empty"
   expect "{ShapeError.common_total_too_large}" == "the common total is above 9223372036854775807"
   expect "{ShapeError.negative_cost(-1)}" == "a move has the negative cost -1"
+
+  error = ShapeCandidateError { index: 1, reason: :empty_target }
+  expect "{error}" == "candidate 1: the target is empty"
 }

@@ -93,3 +93,9 @@ fn is_whole_at(piles: [(Int, Int)], common: Int) -> Bool {
 pub fn scaled_to(piles: [(Int, Int)], common: Int) -> List<(Int, Int)> {
   piles.map(((bin, mass)) => (bin, Int(i128(mass) * common / total(piles))))
 }
+
+// Multiplies every mass by a factor that `choice` picks from all of those that fit.
+pub fn enlarged(piles: [(Int, Int)], choice: Int) -> List<(Int, Int)> {
+  factor = 1 + choice.floor_mod(Int.max_value() / max(total(piles), 1))
+  piles.map(((bin, mass)) => (bin, mass * factor))
+}

@@ -2,8 +2,8 @@ import earthmover {
   Fraction, Ground, Histogram, Move, Plan, ShapeError, circle, from_counts, line, plan_by_shape,
 }
 import ./model {
-  SmallBin, SmallPiles, common_total, erratic_cost, gap, is_honest, least_work, scaled_to, total,
-  widened,
+  SmallBin, SmallPiles, common_total, enlarged, erratic_cost, gap, is_honest, least_work, scaled_to,
+  total, widened,
 }
 
 const most = Int.max_value()
@@ -114,12 +114,6 @@ test "a plan by shape is honest and the cheapest, at the smallest total that's e
   }
 }
 
-// Multiplies every mass by a factor that `choice` picks from all of those that fit.
-fn enlarged(piles: [(Int, Int)], choice: Int) -> Histogram<Int> {
-  factor = 1 + choice.floor_mod(most / max(total(piles), 1))
-  Histogram.of(piles.map(((bin, mass)) => (bin, mass * factor)))
-}
-
 test "size changes no plan or refusal by shape" (
   a: SmallPiles,
   b: SmallPiles,
@@ -128,7 +122,8 @@ test "size changes no plan or refusal by shape" (
   salt: u8,
 ) {
   (from, to) = (Histogram.of(widened(a)), Histogram.of(widened(b)))
-  (big_from, big_to) = (enlarged(widened(a), choices.0), enlarged(widened(b), choices.1))
+  big_from = Histogram.of(enlarged(widened(a), choices.0))
+  big_to = Histogram.of(enlarged(widened(b), choices.1))
   share = Fraction(sixths, 6)
   ground: Ground<Int> =
     each(line(), circle(1 + salt % 12), :custom(erratic_cost(_, _, salt)), :custom(signed_gap))
