@@ -1,6 +1,9 @@
 // Times large comparisons, and searches with and without skipping.
 
-import earthmover { Amount, Ground, Histogram, circle, line, nearest, plan }
+import earthmover {
+  Amount, Ground, Histogram, circle, from_counts, line, nearest, nearest_by_shape, plan,
+  plan_by_shape,
+}
 import random
 
 type Point = (Int, Int)
@@ -77,6 +80,24 @@ fn time_search<Bin: Owned + Copy>(name: Str, histograms: [Histogram<Bin>], groun
   Console.print("{name}: skipped {ranking.skipped} of {candidates.size} in {times}")
 }
 
+// The same by shape, for counts on a line.
+fn time_shape_search(name: Str, samples: [List<Int>]) {
+  histograms = samples.map(counts => from_counts(counts))
+  (query, candidates) = (histograms[0], histograms[1..])
+  start = Clock.monotonic()
+  ranking = nearest_by_shape(query, candidates, 10, line())
+  searched = Clock.monotonic()
+  distances = candidates.map(candidate => plan_by_shape(query, candidate, line()).distance).sorted()
+  scanned = Clock.monotonic()
+
+  if ranking.neighbors.map(neighbor => neighbor.plan.distance) != distances[..10] {
+    panic("skipping changed the neighbors")
+  }
+
+  times = "{(searched - start).ms()} ms, against {(scanned - searched).ms()} ms for all"
+  Console.print("{name}: skipped {ranking.skipped} of {candidates.size} in {times}")
+}
+
 fn main() {
   var rng = random.new(1)
   long = List.filled_by(2, _ => scatter(edit rng, 1_000_000))
@@ -111,4 +132,15 @@ fn main() {
   pictures = List.filled_by(2001, _ => picture(edit rng, 8))
   time_search("8 by 8 pictures", pictures, :custom(blocks_apart))
   time_search("8 by 8 pictures, squared cost", pictures, :custom(squared_gap))
+
+  samples = List.filled_by(10_001, _ => List.filled_by(256, _ => 1 + rng.below(1000)))
+  time_shape_search("by shape, 256 bins", samples)
+  time_shape_search(
+    "by shape, with a common factor",
+    samples.map(counts => counts.map(count => count * 999_999_937)),
+  )
+  time_shape_search(
+    "by shape, with the same mean",
+    samples.map(counts => counts[..128] + counts[..128].reversed()),
+  )
 }

@@ -177,7 +177,7 @@ internal fn Histogram.least_total(self) -> Mass {
   var divisor = @total
   for mass in @masses {
     if divisor == 1 { break }
-    divisor = divisor.gcd(mass)
+    if mass % divisor != 0 { divisor = divisor.gcd(mass) }  // The test is much quicker than a gcd.
   }
 
   @total / divisor

@@ -1,28 +1,23 @@
-// Checks that plans which need the simplex method take about as long as README.md says.
+// Checks that plans which need the simplex method, and searches by shape, take about as long as
+// README.md says.
 
-import earthmover { Amount, Ground, Histogram, circle, from_counts, line, plan }
+import earthmover { Amount, Ground, Histogram, circle, from_counts, line, nearest_by_shape, plan }
 import random
 
 // The limit for up to a million pairs of bins. The slowest such plan here takes under half of it.
 const most_sorts = 40
 
 // Machines differ, so the unit of time is a sort of a million numbers, which is timed afresh.
-fn sorts_to_plan(
-  from: Histogram<Int>,
-  to: Histogram<Int>,
-  ground: Ground<Int>,
-  amount: Amount,
-) -> F64 {
+fn sorts_to_run<E>(job: fn() fails E) -> F64 fails E {
   var rng = random.new(1)
   var numbers = List.filled_by(1_000_000, _ => rng.next())
   start = Clock.monotonic()
   numbers.sort_with((a, b) => a < b)
   sorted = Clock.monotonic()
-  _ = plan(from, to, ground, amount)
+  job()
   (Clock.monotonic() - sorted).float_seconds() / (sorted - start).float_seconds()
 }
 
-// A slow plan is timed once more, in case the machine was busy.
 fn is_quick(
   name: Str,
   from: Histogram<Int>,
@@ -31,8 +26,13 @@ fn is_quick(
   amount: Amount,
   limit: Int = most_sorts,
 ) -> Bool {
+  is_done_within(name, limit, () => { _ = plan(from, to, ground, amount) })
+}
+
+// A slow job is timed once more, in case the machine was busy.
+fn is_done_within<E>(name: Str, limit: Int, job: fn() fails E) -> Bool fails E {
   for _ in 0..2 {
-    sorts = sorts_to_plan(from, to, ground, amount)
+    sorts = sorts_to_run(job)
     if sorts <= F64(limit) { return true }
     Log.line("{name}: took as long as {sorts.to_fixed(0)} sorts, and may take {limit}")
   }
@@ -75,6 +75,15 @@ fn is_small_amount_quick() -> Bool {
   from = from_counts(List.filled_by(20_000, _ => 1 + rng.below(1000)))
   to = from_counts(List.filled_by(20_000, _ => 1 + rng.below(1000)))
   is_quick("one unit from 20,000 bins", from, to, line(), :exactly(1), limit: 250)
+}
+
+// Noisy histograms have nearly the same mean, so about half of them have to be planned.
+fn is_shape_search_quick() -> Bool {
+  var rng = random.new(1)
+  all = List.filled_by(10_001, _ => from_counts(List.filled_by(256, _ => 1 + rng.below(1000))))
+  is_done_within("the 10 nearest of 10,000 shapes", 20, () => {
+    _ = nearest_by_shape(all[0], all[1..], 10, line())
+  })
 }
 
 // Bins that are scattered at random are the easy case. So these problems have smooth or lopsided
@@ -143,6 +152,7 @@ fn main() -> u8 {
     are_bell_curves_quick(),
     are_observations_quick(),
     is_small_amount_quick(),
+    is_shape_search_quick(),
   ]
   var rng = random.new(1)
   for (sources, targets, count) in [(1000, 1000, 60), (30_000, 10, 15), (10, 30_000, 15)] {
