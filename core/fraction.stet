@@ -1,5 +1,9 @@
 // Exact fractions, for shares and for distances by shape.
 
+import ./divisors {
+  divides, gcd_leaves_lowest_terms, is_in_lowest_terms, multiple_is_divided, whole_at_multiples,
+}
+
 pub type Denominator = Int where it >= 1
 
 // Two unequal fractions are at least 1 over the product of their denominators apart. A tick is
@@ -14,6 +18,9 @@ pub type Fraction {
   pub readonly numerator: i128,
   pub readonly denominator: Denominator,
 }
+  claim is_in_lowest_terms(@numerator, @denominator)
+  claim 0 <= @ticks < ticks_in_one
+  claim is_rounded_down(@whole * ticks_in_one + @ticks, @numerator * ticks_in_one, @denominator)
 
 Fraction is Ordered
 
@@ -24,15 +31,73 @@ Fraction is Shown {
 }
 
 pub fn Fraction.new(numerator: i128, denominator: Denominator) -> Fraction {
-  rest = Int(numerator.floor_mod(denominator))
+  claim result.equals(numerator, denominator)
+
+  (whole, rest) = (numerator.floor_div(denominator), Int(numerator.floor_mod(denominator)))
+  ticks = ticks_in_one.mul_div(rest, denominator, :floor) else never
   common = rest.gcd(denominator)
-  Fraction {
-    whole: numerator.floor_div(denominator),
-    ticks: ticks_in_one.mul_div(rest, denominator, :floor) else never,
-    numerator: numerator / common,
-    denominator: denominator / common,
-  }
+  proof gcd_leaves_lowest_terms(numerator, denominator, whole, rest)
+  proof rounding_ignores_factor(whole * ticks_in_one + ticks, numerator, denominator, common)
+  Fraction { whole, ticks, numerator: numerator / common, denominator: denominator / common }
 }
 
 // Returns roughly the same value. Fractions that differ may give the same float.
 pub fn Fraction.to_float(self) -> F64 { F64(@numerator) / F64(@denominator) }
+
+pub spec fn Fraction.equals(self, numerator: Int, denominator: Int) -> Bool {
+  @numerator * denominator == numerator * @denominator
+}
+
+spec fn is_rounded_down(rounded: Int, numerator: Int, denominator: Int) -> Bool {
+  rounded * denominator <= numerator < (rounded + 1) * denominator
+}
+
+// `<` and `==` compare two fractions' exact values.
+pub proof fn order_is_exact(a: Fraction, b: Fraction) {
+  claim (a < b) == (a.numerator * b.denominator < b.numerator * a.denominator)
+  claim (a == b) == (a.numerator * b.denominator == b.numerator * a.denominator)
+
+  ticks_keep_order(a, b)
+  ticks_keep_order(b, a)
+  if a.equals(b.numerator, b.denominator) {
+    multiple_is_divided(a.denominator, b.numerator, a.numerator * b.denominator)
+    multiple_is_divided(b.denominator, a.numerator, b.numerator * a.denominator)
+    whole_at_multiples(a.numerator, a.denominator, b.denominator)
+    whole_at_multiples(b.numerator, b.denominator, a.denominator)
+    prove a.denominator == b.denominator
+  }
+}
+
+proof fn ticks_keep_order(a: Fraction, b: Fraction) {
+  spec left = a.whole * ticks_in_one + a.ticks
+  spec right = b.whole * ticks_in_one + b.ticks
+
+  claim if a.numerator * b.denominator <= b.numerator * a.denominator { left <= right }
+  claim if a.numerator * b.denominator < b.numerator * a.denominator { left < right }
+
+  both = a.denominator * b.denominator
+  prove left * both <= a.numerator * b.denominator * ticks_in_one by {
+    mul_monotonic(left * a.denominator, a.numerator * ticks_in_one, b.denominator)
+  }
+
+  prove b.numerator * a.denominator * ticks_in_one < right * both + both by {
+    scaling_keeps_order(b.numerator * ticks_in_one, (right + 1) * b.denominator, a.denominator)
+  }
+
+  prove 0 < both <= ticks_in_one
+  scaling_keeps_order(left, right, both)
+}
+
+proof fn rounding_ignores_factor(ticks: Int, numerator: Int, denominator: Int, common: Int) {
+  require divides(common, numerator), divides(common, denominator)
+  require is_rounded_down(ticks, numerator * ticks_in_one, denominator)
+  claim is_rounded_down(ticks, numerator / common * ticks_in_one, denominator / common)
+
+  multiply_both_sides(denominator / common * common, denominator, ticks)
+  scaling_keeps_order(ticks * (denominator / common), numerator / common * ticks_in_one, common)
+  scaling_keeps_order(
+    (ticks + 1) * (denominator / common),
+    numerator / common * ticks_in_one,
+    common,
+  )
+}

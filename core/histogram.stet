@@ -2,6 +2,8 @@
 
 part listings
 
+import ./divisors { divides, divides_sum, factor_cancels, gcd_scales, multiple_is_divided }
+
 pub type Mass = Int where it >= 1
 
 // Only the bins that hold something are kept, so empty ones cost no time in a comparison.
@@ -173,11 +175,27 @@ fn Histogram.tally<Bin: Owned + Copy + Key>(self) -> List<(Bin, Int)> {
 // listing. The other such totals are its multiples.
 internal fn Histogram.least_total(self) -> Mass {
   require @total > 0
+  claim result <= @total
+  claim every total: Mass { @is_whole_at(total) == divides(result, total) }
 
   var divisor = @total
-  for mass in @masses {
-    if divisor == 1 { break }
-    if mass % divisor != 0 { divisor = divisor.gcd(mass) }  // The test is much quicker than a gcd.
+  prove every total: Mass { divides(@total, @total * total) } by {
+    multiple_is_divided(@total, total, @total * total)
+  }
+
+  for at, mass in @masses {
+    invariant is_divisor_of(divisor, @masses[..at], @total)
+
+    proof one_more_mass(divisor, @masses, at, @total)
+
+    // These tests are much quicker than a gcd, and few masses get past them.
+    if divisor > 1 and mass % divisor != 0 { divisor = divisor.gcd(mass) }
+  }
+
+  prove every total: Mass {
+    divides(@total, divisor * total) == divides(@total / divisor, total)
+  } by {
+    factor_cancels(divisor, @total / divisor, total)
   }
 
   @total / divisor
@@ -186,12 +204,31 @@ internal fn Histogram.least_total(self) -> Mass {
 // Returns the same listings, each with exactly the same part of another total.
 internal fn Histogram.scaled_exactly(self, total: Mass) -> Histogram<Bin> {
   require @total > 0
-  require total % @least_total() == 0
+  proved require @is_whole_at(total)
+  claim result.total == total and result.has_shape_of(self)
 
   // Dividing first keeps each mass within an Int.
   common = total.gcd(@total)
   (divisor, factor) = (@total / common, total / common)
-  Histogram { bins: @bins, masses: @masses.map(mass => Mass(mass / divisor * factor)), total }
+  masses = @masses.map(mass => Mass(mass / divisor * factor))
+  prove every at, mass in @masses { masses[at] * @total == mass * total } by {
+    dividing_first_is_exact(mass, @total, total)
+  }
+
+  proof sums_in_proportion(masses, @masses, @total, total)
+  proof scaling_keeps_order(masses.sum(), total, @total)
+  Histogram { bins: @bins, masses, total }
+}
+
+// Every listing's part of this total is a whole number.
+internal spec fn Histogram.is_whole_at(self, total: Int) -> Bool {
+  every mass in @masses { divides(@total, mass * total) }
+}
+
+// The two have the same listings, and each is the same part of its histogram's total.
+pub spec fn Histogram.has_shape_of(self, other: Histogram<Bin>) -> Bool {
+  identical(@bins, other.bins)
+    and every at, mass in @masses { mass * other.total == other.masses[at] * @total }
 }
 
 pub spec fn Histogram.mass_at(self, bin: Bin) -> Int {

@@ -72,3 +72,55 @@ proof fn same_listings<Bin: Owned + Copy>(
 
   if size > 0 { same_listings(histogram, pairs, size - 1, bin) }
 }
+
+// `divisor` stands for all of the masses: its part of a total is whole just when all of theirs are.
+spec fn is_divisor_of(divisor: Int, masses: [Mass], whole: Int) -> Bool {
+  divides(divisor, whole) and every total: Mass {
+    divides(whole, divisor * total) == every mass in masses { divides(whole, mass * total) }
+  }
+}
+
+proof fn one_more_mass(divisor: Int, masses: [Mass], at: Int, whole: Int) {
+  require 0 <= at < masses.size, whole > 0, is_divisor_of(divisor, masses[..at], whole)
+  require divisor <= Int.max_value(), masses[at] <= Int.max_value()
+
+  spec next = divisor.gcd(masses[at])
+
+  claim is_divisor_of(next, masses[..at + 1], whole)
+  claim if masses[at] % divisor == 0 { next == divisor }
+
+  divides_sum(next, divisor, whole / divisor, 0, 0)
+  prove every total: Mass {
+    divides(whole, next * total)
+      == (divides(whole, divisor * total) and divides(whole, masses[at] * total))
+  } by {
+    gcd_scales(divisor, masses[at], total, whole)
+  }
+}
+
+proof fn dividing_first_is_exact(mass: Int, whole: Int, total: Int) {
+  require 0 < whole <= Int.max_value(), 0 < total <= Int.max_value(), divides(whole, mass * total)
+
+  spec common = total.gcd(whole)
+
+  claim mass / (whole / common) * (total / common) * whole == mass * total
+
+  multiple_is_divided(whole, mass, whole * mass)
+  gcd_scales(total, whole, mass, whole)
+  factor_cancels(common, whole / common, mass)
+  prove mass / (whole / common) * (whole / common) == mass
+  multiply_both_sides(mass / (whole / common) * (whole / common), mass, total)
+  multiply_both_sides(total / common * common, total, mass / (whole / common) * (whole / common))
+  multiply_both_sides(whole / common * common, whole, mass / (whole / common) * (total / common))
+}
+
+proof fn sums_in_proportion(scaled: [Mass], masses: [Mass], whole: Int, total: Int) {
+  require scaled.size == masses.size
+  require every at, mass in masses { scaled[at] * whole == mass * total }
+  claim scaled.sum() * whole == masses.sum() * total
+
+  last = masses.size - 1
+  if last >= 0 {
+    sums_in_proportion(scaled[..last], masses[..last], whole, total)
+  }
+}

@@ -106,10 +106,37 @@ pub fn rank<Found: Ranked>(
     }
 
     spec before = queue.items()
+    prove every other in 0..bounds.size {
+      is_listed(neighbors, other) or any entry in before { entry.index == other }
+    }
+
     first = queue.pop(comes_first) else break
     proof one_entry_more(before, queue.items(), first)
     Entry { key, index, planned } = take first
-    if limit is some(farthest) and key > farthest { break }
+    prove every entry in queue.items() { entry.index < bounds.size and entry.key >= key }
+    if limit is some(farthest) and key > farthest {
+      prove every other in 0..bounds.size {
+        is_listed(neighbors, other)
+          or any entry in before { entry.index == other and entry.key >= key }
+      }
+
+      prove every entry in before {
+        if are_bounds_true and neighbor_at(entry.index) returns found {
+          entry.key <= found.distance()
+        }
+      }
+
+      prove every other in 0..bounds.size {
+        if are_bounds_true
+            and not is_listed(neighbors, other)
+            and neighbor_at(other) returns found {
+          not is_within(found.distance(), limit)
+        }
+      }
+
+      break
+    }
+
     prove entries_for(queue.items(), index) == 0
     if planned is some(known) {
       neighbors.push(known)
@@ -125,7 +152,9 @@ pub fn rank<Found: Ranked>(
   }
 
   prove every index in 0..bounds.size {
-    is_listed(neighbors, index) or any entry in queue.items() { entry.index == index }
+    neighbors.size < count
+      or is_listed(neighbors, index)
+      or any entry in queue.items() { entry.index == index }
   }
 
   (neighbors, skipped)
