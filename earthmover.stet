@@ -8,8 +8,8 @@ import ./core/fraction
 import ./core/heights { is_lower_bound }
 import ./core/histogram
 import ./core/plans { follows_listings, plan_of }
-import ./core/ranking { all_precede, is_in_order, is_listed, rank }
-import ./core/shape { in_common_units }
+import ./core/ranking { all_precede, is_in_order, is_listed, is_within, rank }
+import ./core/shape { can_compare_shapes, in_common_units, is_common_total, is_first_reason }
 import ./core/solver { solve }
 import ./core/track { distance_around }
 
@@ -229,8 +229,48 @@ pub fn plan_by_shape<Bin: Owned + Copy>(
   ground: Ground<Bin>,
   share: Fraction = Fraction(1, 1),
 ) -> ShapePlan<Bin> fails ShapeError {
+  claim fails == not can_compare_shapes(from, to, ground, share)
+  claim if fails reason { is_first_reason(reason, from, to, ground, share) }
+  claim if succeeds { is_common_total(result.common_total, from, to, share) }
+
+  // It moves exactly the share.
+  claim if succeeds {
+    share.equals(result.moves.sum(move => move.mass), result.common_total)
+  }
+
+  // No bin gives or gets more than its part of the whole.
+  claim every bin: Bin {
+    if succeeds {
+      result.taken_from(bin) * from.total <= from.mass_at(bin) * result.common_total
+        and result.brought_to(bin) * to.total <= to.mass_at(bin) * result.common_total
+    }
+  }
+
+  // Its cost equals the reported distance.
+  claim if succeeds {
+    result.distance.equals(result.moves.sum(move => move.work), result.common_total)
+      and every move in result.moves { move.work == move.mass * ground.cost(move.from, move.to) }
+  }
+
+  // Its moves are those of `plan` in common units, so they're the cheapest, and are in order.
+  claim if succeeds
+      and in_common_units(from, to, share) returns (source, target, mass)
+      and plan(source, target, ground, :exactly(mass)) returns found {
+    identical(result.moves, found.moves)
+  }
+
   (source, target, mass) = in_common_units(from, to, share)
   found = plan(source, target, ground, :exactly(mass)) catch reason { fail shape.refusal(reason) }
+  prove every bin: Bin {
+    found.taken_from(bin) * from.total <= from.mass_at(bin) * source.total
+      and found.brought_to(bin) * to.total <= to.mass_at(bin) * target.total
+  } by {
+    histogram.same_part_by_bin(source, from, bin)
+    histogram.same_part_by_bin(target, to, bin)
+    mul_monotonic(found.taken_from(bin), source.mass_at(bin), from.total)
+    mul_monotonic(found.brought_to(bin), target.mass_at(bin), to.total)
+  }
+
   ShapePlan {
     distance: Fraction(found.distance, source.total),
     common_total: source.total,
@@ -245,12 +285,28 @@ pub fn lower_bound_by_shape<Bin: Owned + Copy>(
   ground: Ground<Bin>,
   share: Fraction = Fraction(1, 1),
 ) -> Fraction fails ShapeError {
+  claim fails == not can_compare_shapes(from, to, ground, share)
+  claim if fails reason { plan_by_shape(from, to, ground, share) fails reason }
+  claim if succeeds { result.numerator >= 0 }
+  claim if succeeds and plan_by_shape(from, to, ground, share) returns found {
+    result <= found.distance
+  }
+
   (source, target, mass) = in_common_units(from, to, share)
   work = lower_bound(source, target, ground, :exactly(mass)) catch reason {
     fail shape.refusal(reason)
   }
 
-  Fraction(work, source.total)
+  bound = Fraction(work, source.total)
+  prove every distance: Fraction {
+    every more: i128 {
+      if work <= more and distance.equals(more, source.total) { bound <= distance }
+    }
+  } by {
+    fraction.numerators_decide(bound, distance, work, more, source.total)
+  }
+
+  bound
 }
 
 // Returns up to `count` of the candidates that are nearest to the query by shape, and none that's
@@ -264,8 +320,53 @@ pub fn nearest_by_shape<Bin: Owned + Copy>(
   share: Fraction = Fraction(1, 1),
   limit: Fraction? = none,
 ) -> ShapeRanking<Bin> fails ShapeCandidateError {
+  claim fails
+    == any candidate in candidates { not can_compare_shapes(query, candidate, ground, share) }
+
+  // A refusal names the first candidate that can't be compared, with its plan's reason.
+  claim if fails error {
+    error.index < candidates.size
+      and (plan_by_shape(query, candidates[error.index], ground, share) fails error.reason)
+      and every earlier in candidates[..error.index] {
+        can_compare_shapes(query, earlier, ground, share)
+      }
+  }
+
+  claim if succeeds {
+    result.neighbors.size <= count and is_in_order(result.neighbors)
+  }
+
+  // Each neighbor is within the limit, and has the plan that `plan_by_shape` gives for it.
+  claim if succeeds {
+    every neighbor in result.neighbors {
+      neighbor.index < candidates.size
+        and is_within(neighbor.plan.distance, limit)
+        and if plan_by_shape(query, candidates[neighbor.index], ground, share) returns found {
+          identical(neighbor.plan, found)
+        }
+    }
+  }
+
+  // A candidate within the limit is only left out if a full count of neighbors ranks ahead of it.
+  claim if succeeds {
+    every index, candidate in candidates {
+      if not is_listed(result.neighbors, index)
+          and plan_by_shape(query, candidate, ground, share) returns found
+          and is_within(found.distance, limit) {
+        result.neighbors.size == count and all_precede(result.neighbors, found.distance, index)
+      }
+    }
+  }
+
   var lower_bounds = List<Fraction>()
   for index, candidate in candidates {
+    invariant lower_bounds.size == index
+    invariant every done in 0..index {
+      if plan_by_shape(query, candidates[done], ground, share) returns found {
+        lower_bounds[done] <= found.distance
+      }
+    }
+
     bound = lower_bound_by_shape(query, candidate, ground, share) catch reason {
       fail ShapeCandidateError { index, reason }
     }

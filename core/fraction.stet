@@ -68,6 +68,18 @@ pub proof fn order_is_exact(a: Fraction, b: Fraction) {
   }
 }
 
+// Two fractions of the same total are in the order of their parts of it.
+pub proof fn numerators_decide(a: Fraction, b: Fraction, lesser: Int, greater: Int, total: Int) {
+  require total > 0, a.equals(lesser, total), b.equals(greater, total), lesser <= greater
+  claim a <= b
+
+  order_is_exact(a, b)
+  multiply_both_sides(a.numerator * total, lesser * a.denominator, b.denominator)
+  multiply_both_sides(b.numerator * total, greater * b.denominator, a.denominator)
+  mul_monotonic(lesser, greater, a.denominator * b.denominator)
+  scaling_keeps_order(a.numerator * b.denominator, b.numerator * a.denominator, total)
+}
+
 proof fn ticks_keep_order(a: Fraction, b: Fraction) {
   spec left = a.whole * ticks_in_one + a.ticks
   spec right = b.whole * ticks_in_one + b.ticks

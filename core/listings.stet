@@ -124,3 +124,32 @@ proof fn sums_in_proportion(scaled: [Mass], masses: [Mass], whole: Int, total: I
     sums_in_proportion(scaled[..last], masses[..last], whole, total)
   }
 }
+
+// If each listing keeps its part of the total, then so does each bin.
+pub proof fn same_part_by_bin<Bin: Owned + Copy>(
+  scaled: Histogram<Bin>,
+  original: Histogram<Bin>,
+  bin: Bin,
+) {
+  require scaled.has_shape_of(original)
+  claim scaled.mass_at(bin) * original.total == original.mass_at(bin) * scaled.total
+
+  same_part_so_far(scaled, original, bin, scaled.bins.size)
+}
+
+proof fn same_part_so_far<Bin: Owned + Copy>(
+  scaled: Histogram<Bin>,
+  original: Histogram<Bin>,
+  bin: Bin,
+  size: Int,
+) {
+  require scaled.has_shape_of(original), 0 <= size <= scaled.bins.size
+  claim range_list(0, size)
+        .sum(at => if identical(scaled.bins[at], bin) { scaled.masses[at] } else { 0 })
+      * original.total
+    == range_list(0, size)
+        .sum(at => if identical(original.bins[at], bin) { original.masses[at] } else { 0 })
+      * scaled.total
+
+  if size > 0 { same_part_so_far(scaled, original, bin, size - 1) }
+}

@@ -92,6 +92,14 @@ pub spec fn Plan.brought_to(self, bin: Bin) -> Int {
   @moves.sum(move => if identical(move.to, bin) { move.mass } else { 0 })
 }
 
+pub spec fn ShapePlan.taken_from(self, bin: Bin) -> Int {
+  @moves.sum(move => if identical(move.from, bin) { move.mass } else { 0 })
+}
+
+pub spec fn ShapePlan.brought_to(self, bin: Bin) -> Int {
+  @moves.sum(move => if identical(move.to, bin) { move.mass } else { 0 })
+}
+
 // A bin may be listed more than once. Moves that stay within each listing stay within their total.
 proof fn listings_add_up<Bin: Owned + Copy>(
   moves: [IndexMove],

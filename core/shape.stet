@@ -1,7 +1,7 @@
 // Turns a comparison by shape into one of whole masses, by scaling both sides to a common total.
 
-import ./comparison { CompareError }
-import ./divisors { common_multiples, divides, whole_at_multiples }
+import ./comparison { CompareError, Ground }
+import ./divisors { common_multiples, divides, multiple_is_divided, whole_at_multiples }
 import ./fraction { Fraction }
 import ./histogram { Histogram, Mass }
 
@@ -151,5 +151,30 @@ pub spec fn first_fault<Bin: Owned + Copy>(
     :empty_target
   } else {
     :common_total_too_large
+  }
+}
+
+pub spec fn can_compare_shapes<Bin: Owned + Copy>(
+  from: Histogram<Bin>,
+  to: Histogram<Bin>,
+  ground: Ground<Bin>,
+  share: Fraction,
+) -> Bool {
+  can_scale(from, to, share) and every a in from.bins {
+    every b in to.bins { ground.cost(a, b) >= 0 }
+  }
+}
+
+// The reason is the first fault that's there. A cost is only blamed if there's no other.
+pub spec fn is_first_reason<Bin: Owned + Copy>(
+  reason: ShapeError,
+  from: Histogram<Bin>,
+  to: Histogram<Bin>,
+  ground: Ground<Bin>,
+  share: Fraction,
+) -> Bool {
+  if not can_scale(from, to, share) { return reason == first_fault(from, to, share) }
+  reason is :negative_cost(cost) and cost < 0 and any a in from.bins {
+    any b in to.bins { ground.cost(a, b) == cost }
   }
 }
