@@ -221,7 +221,7 @@ internal fn Histogram.scaled_exactly(self, total: Mass) -> Histogram<Bin> {
 }
 
 // Every listing's part of this total is a whole number.
-internal spec fn Histogram.is_whole_at(self, total: Int) -> Bool {
+pub spec fn Histogram.is_whole_at(self, total: Int) -> Bool {
   every mass in @masses { divides(@total, mass * total) }
 }
 
