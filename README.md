@@ -30,12 +30,13 @@ demo/main.stet is a longer example.
 | Call | What it gives |
 |-|-|
 | `Histogram.of(pairs)`, `from_counts(counts)` | A histogram, from pairs of a bin and its mass, or from the masses of bins 0, 1, 2 and so on |
-| `histogram.scaled_and_rounded(total)` | The same shape with another total, for comparing histograms of different sizes |
+| `histogram.scaled_and_rounded(total)` | Nearly the same shape with another total. To round nothing, compare by shape |
 | `plan(from, to, ground, amount)` | The `distance`, and the `moves`, each with its `from`, `to`, `mass` and `work` |
 | `lower_bound(from, to, ground, amount)` | A quick number that's never above the distance |
 | `nearest(query, candidates, count, ground, amount)` | The `neighbors`, each with its `index` and `plan`, and how many candidates were `skipped` |
+| `plan_by_shape`, `lower_bound_by_shape`, `nearest_by_shape` | The same for histograms of different sizes. See [By shape](#by-shape) |
 
-Neighbors come nearest first, and ties go to the earlier candidate. Distances are exact, as `i128`s.
+Neighbors come nearest first, and ties go to the earlier candidate. Distances are exact, as `i128`s, or as fractions by shape.
 
 A bin that's listed more than once holds all of those masses. **Scaling** adds them up before it rounds, so the answer is the same as for a tally that lists each bin once, in the order in which the bins first get mass.
 
@@ -57,8 +58,45 @@ The **amount** says how much mass moves. The distance is the total work, and isn
 | `:lighter` | All of the histogram with the smaller total. In a search, that favors light candidates |
 | `:exactly(mass)` | That many units, whichever are cheapest. It's refused if either side has fewer |
 
+## By shape
+Real samples rarely have equal totals. The calls by shape treat each histogram as weighing exactly 1, and round nothing. They take every ground, and bins of any type, floats included.
+
+```stet
+import local/earthmover { Fraction, from_counts, line, nearest_by_shape }
+
+fn main() {
+  today = from_counts([3000, 1000])
+  days = [from_counts([0, 0, 5]), from_counts([150, 150]), from_counts([3, 1])]
+  for neighbor in nearest_by_shape(today, days, 10, line(), limit: Fraction(1, 2)).neighbors {
+    Console.print("day {neighbor.index} is at {neighbor.plan.distance}")  // 2 at 0, 1 at 1/4
+  }
+}
+```
+
+| Call | What it gives |
+|-|-|
+| `plan_by_shape(from, to, ground, share)` | The `distance` as a fraction, the `common_total`, and the `moves` in units of that total |
+| `lower_bound_by_shape(from, to, ground, share)` | A fraction from 0 up to the distance |
+| `nearest_by_shape(query, candidates, count, ground, share, limit)` | Up to `count` of the `neighbors` whose distance is at most the limit, if there is one, and how many candidates were `skipped` |
+| `Fraction(numerator, denominator)` | A fraction, from an `i128` and an Int from 1 up. Its `numerator` and `denominator` are in lowest terms |
+
+Fractions compare exactly with `==` and `<`, and print as `7/4` or `5`. `to_float()` gives an approximate float.
+
+The **share** is the fraction of the whole that moves, and is 1 by default. The cheapest part moves, so `Fraction(95, 100)` ignores outliers. The distance is the moves' work divided by the common total, and isn't divided by the share.
+
+The **common total** is the smallest positive total at which the share, and every listing of both histograms, are whole numbers of units. In a search, each candidate has its own.
+
+A plan or a bound is refused with the first `ShapeError` that applies. A search gives it in a `ShapeCandidateError`, with the index of the first candidate that has one.
+1. `:share_out_of_range(share)`, if the share is outside 0 to 1
+2. `:empty_source`
+3. `:empty_target`
+4. `:common_total_too_large`, if it's above 9,223,372,036,854,775,807, the largest Int
+5. `:negative_cost(cost)`
+
+**You're always safe from refusal 4** if the product of the two totals and the share's denominator fits in an Int. That covers any two totals up to 3,037,000,499 with a share of 1, and up to 303,700,049 with a whole percentage. Larger totals work if they have enough factors in common with their masses or with each other.
+
 ## Speed
-Empty bins cost nothing. Moving everything on a line or a circle takes about as long as sorting the bins. Anything else, including a partial match on a line or a circle, uses the network simplex method. Its time grows faster than the number of pairs of bins, and a custom cost keeps 8 to 16 bytes for each pair. A partial match on a line takes about 10 s for 5,000 bins a side, and minutes for 20,000. Scaling takes time in proportion to the listings, and well under a second for a million, whether or not they repeat.
+Empty bins cost nothing. Moving everything on a line or a circle, as a share of 1 does, takes about as long as sorting the bins. Anything else, including a partial match on a line or a circle, uses the network simplex method. Its time grows faster than the number of pairs of bins, and a custom cost keeps 8 to 16 bytes for each pair. A partial match on a line takes about 10 s for 5,000 bins a side, and minutes for 20,000. Scaling takes time in proportion to the listings, and well under a second for a million, whether or not they repeat.
 
 In a comparison, each listing of a repeated bin takes as much time and memory as a bin of its own. With a custom cost, 15,000 observations a side take 20 s and 1.7 GB. So tally raw observations first, which `histogram.scaled_and_rounded(histogram.total)` does without changing any bin's mass.
 
@@ -70,6 +108,7 @@ These rough times are on one core. They're from bench/main.stet, apart from the 
 | A plan for 2,000 bins a side, with a custom cost or a partial match | 1 s, or up to 5 s for smooth curves |
 | The same for 20,000 bins against 10 | 0.1 s |
 | The 10 nearest of 10,000 histograms of 256 bins, on a line | 70 ms, with 97% skipped |
+| The same by shape, for noisy histograms with differing totals | 0.3 s, with 54% skipped, or 0.5 s if none are |
 | The 10 nearest of 2,000 pictures of 8 by 8, by city-block cost | 50 ms, with 99% skipped |
 | The same, by squared distance | 280 ms, with 44% skipped |
 
@@ -86,19 +125,33 @@ The bounds see a shift best. When everything moves on a line they do little more
 - A scaled histogram has exactly the total that was asked for, and each bin's mass, over all of its listings, is less than 1 from its exact share.
 - It lists each bin once, in the order in which the bins first get mass, and leaves out only those that round to nothing. Each running total in that order is its exact share, rounded to the nearest whole number and up at a half.
 
+By shape:
+- A fraction has the value that it was made from, in lowest terms, and `==` and `<` compare those values exactly.
+- The common total is the smallest at which the share and every listing are whole, and scaling to it keeps each listing's exact part of the whole.
+- A plan's moves are those that `plan` gives for the share of the scaled histograms, and its distance is their work divided by the common total.
+- A bound is never negative, or above the distance.
+- A plan or a bound is refused exactly when one of the five faults applies, and names the first. A product of totals and denominator that fits in an Int is safe from the fourth.
+- A search returns what planning every candidate, dropping those beyond the limit, sorting and keeping the count would. It's refused exactly when one of its plans would be, and names the first, with that plan's reason.
+- Size never changes a plan, or whether two histograms have a common total that fits.
+
 **Checked on every call.** The solvers aren't proved, but each plan goes through a check before it's returned, and a plan that failed would cause a panic. It's proved that a plan which passes:
 - moves exactly the required mass;
 - never takes more from a bin than it holds, or brings a bin more than the target has there, and the same for each listing of a repeated bin;
 - costs exactly the reported distance;
 - is the cheapest there is.
 
-The proofs are checked for Int bins with any cost or position function, and those about comparisons also for the demo's and the benchmark's bins. They cover the calls that return, so they don't rule out a panic or a call that never ends. Arithmetic that isn't proved to fit is checked as it runs, so an overflow would be a panic and not a wrong answer.
+A plan by shape goes through the same check in its common units. It's proved that it then moves exactly the share, and takes from or brings to no bin more than its part of the whole.
+
+The proofs are checked for Int bins with any cost or position function, and those about `plan`, `lower_bound` and `nearest` also for the demo's and the benchmark's bins. They cover the calls that return, so they don't rule out a panic or a call that never ends. Arithmetic that isn't proved to fit is checked as it runs, so an overflow would be a panic and not a wrong answer.
 
 **Only tested:**
 - The solvers finish and pass that check. Distances are compared with an exhaustive search and with a minimum cost flow.
 - The simplex method is quick on problems of many shapes. The test allows several times as long as they take, and no limit is proved.
-- No arithmetic overflows, even at the largest masses, positions and custom costs.
+- No arithmetic overflows, even at the largest masses, common totals, positions and custom costs.
 - The bounds are tight enough to skip anything. A bound of 0 would meet the proofs.
+- Size changes no search by shape, or which negative cost a refusal names.
+- A search by shape is as quick as the table says, within a few times.
+- A fraction's text and float are right.
 - The count of skipped candidates is right.
 - Two listings have at most one move between them.
 - A ground is never asked about an empty bin.
