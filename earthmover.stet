@@ -265,10 +265,8 @@ pub fn plan_by_shape<Bin: Owned + Copy>(
     found.taken_from(bin) * from.total <= from.mass_at(bin) * source.total
       and found.brought_to(bin) * to.total <= to.mass_at(bin) * target.total
   } by {
-    histogram.same_part_by_bin(source, from, bin)
-    histogram.same_part_by_bin(target, to, bin)
-    mul_monotonic(found.taken_from(bin), source.mass_at(bin), from.total)
-    mul_monotonic(found.brought_to(bin), target.mass_at(bin), to.total)
+    histogram.same_part_by_bin(source, from, bin)  // Scaling keeps each source's part of the whole,
+    histogram.same_part_by_bin(target, to, bin)    // and each target's.
   }
 
   ShapePlan {

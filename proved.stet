@@ -16,8 +16,8 @@ pub proof fn small_totals_are_safe(from: Histogram<Int>, to: Histogram<Int>, sha
     share.numerator * from.total * to.total,
     share.numerator * total,
   )
-  whole_at_multiple(from, to.total * share.denominator, total)
-  whole_at_multiple(to, from.total * share.denominator, total)
+
+  // The product is always exact, so the common total can't be above it.
   prove total > 0 and is_exact_at(total, from, to, share)
 }
 
@@ -43,19 +43,9 @@ pub proof fn size_never_matters(
       and in_common_units(other_from, other_to, share) returns others {
     prove is_exact_at(others.0.total, from, to, share)
       and is_exact_at(units.0.total, other_from, other_to, share)
-    prove units.0.total == others.0.total
     same_scaled(from, other_from, units.0, others.0)
     same_scaled(to, other_to, units.1, others.1)
     prove units.2 == others.2
-  }
-}
-
-proof fn whole_at_multiple(histogram: Histogram<Int>, factor: Int, total: Int) {
-  require histogram.total > 0, total == factor * histogram.total
-  claim histogram.is_whole_at(total)
-
-  prove every mass in histogram.masses { divides(histogram.total, mass * total) } by {
-    multiple_is_divided(histogram.total, mass * factor, mass * total)
   }
 }
 
@@ -64,13 +54,11 @@ proof fn same_exact_totals(a: Histogram<Int>, b: Histogram<Int>) {
   claim (a.total == 0) == (b.total == 0)
   claim every total: Mass { a.is_whole_at(total) == b.is_whole_at(total) }
 
-  prove (a.total == 0) == (b.total == 0)
   prove every total: Mass {
     every at in 0..a.masses.size {
       divides(a.total, a.masses[at] * total) == divides(b.total, b.masses[at] * total)
     }
   } by {
-    multiply_both_sides(a.masses[at] * b.total, b.masses[at] * a.total, total)
     factor_cancels(b.total, a.total, a.masses[at] * total)
     factor_cancels(a.total, b.total, b.masses[at] * total)
   }
@@ -85,11 +73,4 @@ proof fn same_scaled(
   require b.has_shape_of(a), scaled_a.has_shape_of(a), scaled_b.has_shape_of(b)
   require scaled_a.total == scaled_b.total, a.total > 0, b.total > 0
   claim identical(scaled_a, scaled_b)
-
-  prove every at in 0..a.masses.size { scaled_a.masses[at] == scaled_b.masses[at] } by {
-    multiply_both_sides(scaled_a.masses[at] * a.total, a.masses[at] * scaled_a.total, b.total)
-    multiply_both_sides(scaled_b.masses[at] * b.total, b.masses[at] * scaled_a.total, a.total)
-    multiply_both_sides(a.masses[at] * b.total, b.masses[at] * a.total, scaled_a.total)
-    scaling_keeps_order(scaled_a.masses[at], scaled_b.masses[at], a.total * b.total)
-  }
 }

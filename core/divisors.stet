@@ -10,20 +10,12 @@ pub proof fn multiple_is_divided(divisor: Int, factor: Int, number: Int) {
 pub proof fn divides_sum(divisor: Int, a: Int, x: Int, b: Int, y: Int) {
   require divides(divisor, a), divides(divisor, b)
   claim divides(divisor, a * x + b * y)
-
-  multiple_is_divided(divisor, a / divisor * x + b / divisor * y, a * x + b * y)
 }
 
 // A factor can be taken out of both a divisor and what it divides.
 pub proof fn factor_cancels(factor: Int, divisor: Int, number: Int) {
   require factor > 0, divisor > 0
   claim divides(factor * divisor, factor * number) == divides(divisor, number)
-
-  if divides(divisor, number) {
-    multiple_is_divided(factor * divisor, number / divisor, factor * number)
-  } else if divides(factor * divisor, factor * number) {
-    multiple_is_divided(divisor, factor * number / (factor * divisor), number)
-  }
 }
 
 // Euclid's algorithm, whose steps an induction can follow.
@@ -42,12 +34,8 @@ proof fn euclid_scales(a: Int, b: Int, factor: Int, divisor: Int) {
 
   if b > 0 {
     euclid_scales(b, a % b, factor, divisor)
-    prove a * factor == b * factor * (a / b) + a % b * factor
     if divides(divisor, b * factor) {
       if divides(divisor, a * factor) { divides_sum(divisor, a * factor, 1, b * factor, -(a / b)) }
-      if divides(divisor, a % b * factor) {
-        divides_sum(divisor, a % b * factor, 1, b * factor, a / b)
-      }
     }
   }
 }
@@ -60,7 +48,6 @@ pub proof fn gcd_scales(a: Whole, b: Whole, factor: Int, divisor: Int) {
 
   euclid_scales(a, b, 1, a.gcd(b))
   euclid_scales(a, b, 1, euclid(a, b))
-  prove euclid(a, b) == a.gcd(b)
   euclid_scales(a, b, factor, divisor)
 }
 
@@ -85,12 +72,6 @@ pub proof fn whole_at_multiples(numerator: Int, denominator: Int, total: Int) {
   prove euclid(denominator, size) == 1
   multiple_is_divided(denominator, total, denominator * total)
   prove divides(denominator, size * total) == divides(denominator, total)
-  if divides(denominator, size * total) { divides_sum(denominator, size * total, -1, 0, 0) }
-  if divides(denominator, numerator * total) {
-    divides_sum(denominator, numerator * total, -1, 0, 0)
-  }
-
-  prove size * total == numerator * total or size * total == -(numerator * total)
 }
 
 pub proof fn gcd_leaves_lowest_terms(numerator: Int, denominator: Whole, whole: Int, rest: Whole) {
@@ -123,8 +104,6 @@ pub proof fn common_multiples(a: Whole, b: Whole, total: Int) {
   claim (divides(a, total) and divides(b, total)) == divides(least, total)
   claim if divides(least, total) { least <= total }
 
-  multiply_both_sides(a / a.gcd(b) * a.gcd(b), a, b)
-  prove least > 0 and a.gcd(b) * least == a * b
   gcd_scales(a, b, total, a * b)
   factor_cancels(a, b, total)
   factor_cancels(b, a, total)

@@ -61,7 +61,6 @@ pub proof fn order_is_exact(a: Fraction, b: Fraction) {
   ticks_keep_order(b, a)
   if a.equals(b.numerator, b.denominator) {
     multiple_is_divided(a.denominator, b.numerator, a.numerator * b.denominator)
-    multiple_is_divided(b.denominator, a.numerator, b.numerator * a.denominator)
     whole_at_multiples(a.numerator, a.denominator, b.denominator)
     whole_at_multiples(b.numerator, b.denominator, a.denominator)
     prove a.denominator == b.denominator
@@ -76,8 +75,6 @@ pub proof fn numerators_decide(a: Fraction, b: Fraction, lesser: Int, greater: I
   order_is_exact(a, b)
   multiply_both_sides(a.numerator * total, lesser * a.denominator, b.denominator)
   multiply_both_sides(b.numerator * total, greater * b.denominator, a.denominator)
-  mul_monotonic(lesser, greater, a.denominator * b.denominator)
-  scaling_keeps_order(a.numerator * b.denominator, b.numerator * a.denominator, total)
 }
 
 proof fn ticks_keep_order(a: Fraction, b: Fraction) {
@@ -88,15 +85,9 @@ proof fn ticks_keep_order(a: Fraction, b: Fraction) {
   claim if a.numerator * b.denominator < b.numerator * a.denominator { left < right }
 
   both = a.denominator * b.denominator
-  prove left * both <= a.numerator * b.denominator * ticks_in_one by {
-    mul_monotonic(left * a.denominator, a.numerator * ticks_in_one, b.denominator)
-  }
+  prove left * both <= a.numerator * b.denominator * ticks_in_one
+  prove b.numerator * a.denominator * ticks_in_one < right * both + both
 
-  prove b.numerator * a.denominator * ticks_in_one < right * both + both by {
-    scaling_keeps_order(b.numerator * ticks_in_one, (right + 1) * b.denominator, a.denominator)
-  }
-
-  prove 0 < both <= ticks_in_one
   scaling_keeps_order(left, right, both)
 }
 
@@ -104,12 +95,4 @@ proof fn rounding_ignores_factor(ticks: Int, numerator: Int, denominator: Int, c
   require divides(common, numerator), divides(common, denominator)
   require is_rounded_down(ticks, numerator * ticks_in_one, denominator)
   claim is_rounded_down(ticks, numerator / common * ticks_in_one, denominator / common)
-
-  multiply_both_sides(denominator / common * common, denominator, ticks)
-  scaling_keeps_order(ticks * (denominator / common), numerator / common * ticks_in_one, common)
-  scaling_keeps_order(
-    (ticks + 1) * (denominator / common),
-    numerator / common * ticks_in_one,
-    common,
-  )
 }

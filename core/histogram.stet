@@ -2,7 +2,7 @@
 
 part listings
 
-import ./divisors { divides, divides_sum, factor_cancels, gcd_scales, multiple_is_divided }
+import ./divisors { divides, factor_cancels, gcd_scales, multiple_is_divided }
 
 pub type Mass = Int where it >= 1
 
@@ -179,11 +179,8 @@ internal fn Histogram.least_total(self) -> Mass {
   claim every total: Mass { @is_whole_at(total) == divides(result, total) }
 
   var divisor = @total
-  prove every total: Mass { divides(@total, @total * total) } by {
-    multiple_is_divided(@total, total, @total * total)
-  }
-
   for at, mass in @masses {
+    // The divisor's part of a total is whole just when those of the masses so far all are.
     invariant is_divisor_of(divisor, @masses[..at], @total)
 
     proof one_more_mass(divisor, @masses, at, @total)
@@ -216,7 +213,6 @@ internal fn Histogram.scaled_exactly(self, total: Mass) -> Histogram<Bin> {
   }
 
   proof sums_in_proportion(masses, @masses, @total, total)
-  proof scaling_keeps_order(masses.sum(), total, @total)
   Histogram { bins: @bins, masses, total }
 }
 

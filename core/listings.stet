@@ -89,7 +89,6 @@ proof fn one_more_mass(divisor: Int, masses: [Mass], at: Int, whole: Int) {
   claim is_divisor_of(next, masses[..at + 1], whole)
   claim if masses[at] % divisor == 0 { next == divisor }
 
-  divides_sum(next, divisor, whole / divisor, 0, 0)
   prove every total: Mass {
     divides(whole, next * total)
       == (divides(whole, divisor * total) and divides(whole, masses[at] * total))
@@ -108,10 +107,6 @@ proof fn dividing_first_is_exact(mass: Int, whole: Int, total: Int) {
   multiple_is_divided(whole, mass, whole * mass)
   gcd_scales(total, whole, mass, whole)
   factor_cancels(common, whole / common, mass)
-  prove mass / (whole / common) * (whole / common) == mass
-  multiply_both_sides(mass / (whole / common) * (whole / common), mass, total)
-  multiply_both_sides(total / common * common, total, mass / (whole / common) * (whole / common))
-  multiply_both_sides(whole / common * common, whole, mass / (whole / common) * (total / common))
 }
 
 proof fn sums_in_proportion(scaled: [Mass], masses: [Mass], whole: Int, total: Int) {

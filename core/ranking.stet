@@ -138,6 +138,14 @@ pub fn rank<Found: Ranked>(
     }
 
     prove entries_for(queue.items(), index) == 0
+
+    // The rest of the queue ranks strictly behind this entry.
+    prove every entry in queue.items() {
+      key < entry.key or (key == entry.key and index < entry.index)
+    } by {
+      has_no_entry(queue.items(), index)
+    }
+
     if planned is some(known) {
       neighbors.push(known)
     } else {
@@ -204,4 +212,9 @@ proof fn one_entry_more<Found: Ranked>(
     entries_for(longer, index)
       == entries_for(shorter, index) + if added.index == index { 1 } else { 0 }
   }
+}
+
+proof fn has_no_entry<Found: Ranked>(entries: [Entry<Found>], index: Int) {
+  require entries_for(entries, index) == 0
+  claim every entry in entries { entry.index != index }
 }

@@ -1,7 +1,7 @@
 // Turns a comparison by shape into one of whole masses, by scaling both sides to a common total.
 
 import ./comparison { CompareError, Ground }
-import ./divisors { common_multiples, divides, multiple_is_divided, whole_at_multiples }
+import ./divisors { common_multiples, divides, whole_at_multiples }
 import ./fraction { Fraction }
 import ./histogram { Histogram, Mass }
 
