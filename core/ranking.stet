@@ -20,14 +20,33 @@ pub trait Ranked: Owned + Copy {
   distance(self) -> Self.Distance
 }
 
+// The searches' claims read a neighbor through these, so each one claims which field it gives.
 pub Neighbor<Bin: Owned + Copy> is Ranked {
-  fn candidate(self) -> Size { @index }
-  fn distance(self) -> i128 { @plan.distance }
+  fn candidate(self) -> Size {
+    claim result == @index
+
+    @index
+  }
+
+  fn distance(self) -> i128 {
+    claim result == @plan.distance
+
+    @plan.distance
+  }
 }
 
 pub ShapeNeighbor<Bin: Owned + Copy> is Ranked {
-  fn candidate(self) -> Size { @index }
-  fn distance(self) -> Fraction { @plan.distance }
+  fn candidate(self) -> Size {
+    claim result == @index
+
+    @index
+  }
+
+  fn distance(self) -> Fraction {
+    claim result == @plan.distance
+
+    @plan.distance
+  }
 }
 
 // A candidate's key is its lower bound until it has been planned, and then its distance.
