@@ -1,5 +1,8 @@
 # Notes
 
+## Open question
+- Should a plan ever cost more so that more stays in place? With a custom cost, leaving all that the histograms allow can clash with rule 4. By squared distance, [1, 1, 0] to [0, 1, 1] costs 2 if both units shift, and 4 if one stays. Rule 4 wins there, so both shift.
+
 ## Rules that must always hold
 1. A plan moves exactly the required mass.
 2. A plan never takes more from a bin than it holds, or brings a bin more than the target has there.
@@ -12,13 +15,15 @@
 9. Size never matters by shape. Multiplying every mass of a histogram by the same positive whole number, if its total still fits, changes no plan, neighbor or refusal.
 10. A plan by shape moves exactly the share, takes from or brings to no bin more than its part of the whole, is the cheapest, and costs exactly its distance.
 11. A search by shape returns just what planning every candidate, dropping those beyond the limit, sorting exactly and keeping the count would.
+12. On a line or a circle, no place both sends mass to another place and receives mass from another place.
 
 ## Other rules
 - A histogram's masses can't be negative, and their total has to fit in an Int. If both are wrong, or several masses are, the first negative one is reported.
 - A histogram leaves out its empty bins, and a cost or a position is never asked for one.
 - A bin that's listed twice holds both masses, and each listing gets its own moves.
-- Mass that stays in its bin is listed as a move too, and is charged whatever the ground says.
-- Moves are in the order of their source bins and then their targets, as the histograms list them, and two listings have at most one move between them. If several plans are cheapest, the same input always gives the same one.
+- Mass stays in place when its move costs nothing, even between different bins. No cheapest plan leaves more in place than the one that's returned. On a line or a circle, that's all that the two histograms have in common at each place, up to the amount or the share.
+- Mass that stays in place is listed as a move too. A move from a bin to itself is charged whatever the ground says, and doesn't count as staying unless that's 0.
+- Moves are in the order of their source bins and then their targets, as the histograms list them, and two listings have at most one move between them. If several plans are cheapest and leave as much in place, the same input always gives the same one.
 - If a comparison has both a bad amount and a negative cost, its refusal names the amount.
 - On a circle, positions that are whole laps apart are the same place.
 - In a search, mass moves from the query to the candidate, which matters if the cost isn't symmetric.
