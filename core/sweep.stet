@@ -7,25 +7,31 @@ import ./track { Stop, Track }
 // The stretch of track from one stop to the next, and the mass that goes forward along it.
 type Leg { length: i128, flow: Int }
 
-// Returns the cheapest moves, and heights that show it.
+// Returns the cheapest moves that leave the most in place, and heights that show they're cheapest.
 pub fn propose(problem: Problem, track: Track) -> (List<IndexMove>, Heights) {
   require problem.moves_everything()
 
   var stops = track.stops()
   if track.circumference is not none and not stops.is_empty() {
-    // Once a circle is cut at a leg that no mass needs, it's a line.
+    // Once a circle is cut at a leg that no mass needs, it's a line. The cut is between two
+    // places, unless there's only one.
     cut = median_leg(legs_of(problem, track, stops))
     stops = stops[cut + 1..] + stops[..cut + 1]
   }
 
-  (match_in_order(problem, stops), heights_along(problem, stops, legs_of(problem, track, stops)))
+  (moves_along(problem, stops), heights_along(problem, stops, legs_of(problem, track, stops)))
+}
+
+// A source's mass, or the negative of a target's.
+fn surplus_at(problem: Problem, stop: Stop) -> Int {
+  if stop.is_source { problem.supply[stop.bin] } else { -problem.demand[stop.bin] }
 }
 
 // The leg after each stop. The last leg carries nothing, and on a line it has no length either.
 fn legs_of(problem: Problem, track: Track, stops: [Stop]) -> List<Leg> {
   var legs = List<Leg>(), flow = 0
   for at, stop in stops {
-    flow += if stop.is_source { problem.supply[stop.bin] } else { -problem.demand[stop.bin] }
+    flow += surplus_at(problem, stop)
     next = stops.get(at + 1) else stops[0]
     legs.push(Leg { length: length_between(track, stop, next), flow })
   }
@@ -54,25 +60,35 @@ fn median_leg(legs: [Leg]) -> Size {
   panic("the last leg brings the length up to its total")
 }
 
-// On a line, no unit gains by overtaking another. So the first unit goes to the first place, the
-// second to the second, and so on.
-fn match_in_order(problem: Problem, stops: [Stop]) -> List<IndexMove> {
-  targets = stops.filter(stop => not stop.is_source)
-  var moves = List<IndexMove>(), next = 0, filled = 0
-  for stop in stops {
-    if not stop.is_source { continue }
-    var left: Int = problem.supply[stop.bin]
-    while left > 0 {
-      to = targets[next].bin
-      mass = min(left, problem.demand[to] - filled)
-      moves.push(IndexMove { from: stop.bin, to, mass })
-      left -= mass
-      filled += mass
-      if filled == problem.demand[to] { (next, filled) = (next + 1, 0) }
-    }
+// Each place fills its own targets first, and then has only mass to send or only room to fill. That
+// changes no leg's flow, so it adds no work.
+fn moves_along(problem: Problem, stops: [Stop]) -> List<IndexMove> {
+  var surpluses = stops.map(stop => surplus_at(problem, stop)), moves = List<IndexMove>(), start = 0
+  for place in stops.chunks_by(stop => stop.position) {
+    match_in_order(place, edit surpluses[start..start + place.size], edit moves)
+    start += place.size
   }
 
+  match_in_order(stops, edit surpluses, edit moves)
   moves
+}
+
+// On a line, no unit gains by overtaking another. So the first unit goes to the first target with
+// room, the second to the next, and so on until either side runs out.
+fn match_in_order(stops: [Stop], edit surpluses: [Int], edit moves: List<IndexMove>) {
+  var from = 0, to = 0
+  while from < stops.size and to < stops.size {
+    if surpluses[from] <= 0 {
+      from += 1
+    } else if surpluses[to] >= 0 {
+      to += 1
+    } else {
+      mass = min(surpluses[from], -surpluses[to])
+      moves.push(IndexMove { from: stops[from].bin, to: stops[to].bin, mass })
+      surpluses[from] -= mass
+      surpluses[to] += mass
+    }
+  }
 }
 
 // The ground slopes down, as steeply as is fair, in whichever direction the mass is going. A circle

@@ -48,6 +48,16 @@ fn check_shapes() {
   check("skipped by shape", ranking.skipped, 9997)
 }
 
+// Only the first unit is carried, to the far end.
+fn check_in_place() {
+  moves = plan(block(0, 1_000_000), block(1, 1_000_000), line()).moves
+  check("moves in place", moves.size, 1_000_000)
+  for at, move in moves {
+    check("source in place", move.from, at)
+    check("target in place", move.to, if at == 0 { 1_000_000 } else { at })
+  }
+}
+
 fn main() {
   (long, shifted) = (block(0, 1_000_000), block(3, 1_000_000))
   check("line", plan(long, shifted, line()).distance, 3_000_000)
@@ -70,4 +80,5 @@ fn main() {
   check_level("scaled without repeats", long.scaled_and_rounded(3_000_000), 1_000_000, 3)
 
   check_shapes()
+  check_in_place()
 }

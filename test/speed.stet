@@ -1,5 +1,4 @@
-// Checks that plans which need the simplex method, and searches by shape, take about as long as
-// README.md says.
+// Checks that plans, and searches by shape, take about as long as README.md says.
 
 import earthmover { Amount, Ground, Histogram, circle, from_counts, line, nearest_by_shape, plan }
 import random
@@ -77,6 +76,13 @@ fn is_small_amount_quick() -> Bool {
   is_quick("one unit from 20,000 bins", from, to, line(), :exactly(1), limit: 250)
 }
 
+// All but one of the units stay in place.
+fn is_long_shift_quick() -> Bool {
+  ones = List.filled(1_000_000, 1)
+  (from, to) = (from_counts(ones), from_counts([0] + ones))
+  is_quick("a million bins shifted by one", from, to, line(), :all, limit: 20)
+}
+
 // Noisy histograms have nearly the same mean, so about half of them have to be planned.
 fn is_shape_search_quick() -> Bool {
   var rng = random.new(1)
@@ -152,6 +158,7 @@ fn main() -> u8 {
     are_bell_curves_quick(),
     are_observations_quick(),
     is_small_amount_quick(),
+    is_long_shift_quick(),
     is_shape_search_quick(),
   ]
   var rng = random.new(1)
