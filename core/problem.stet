@@ -33,6 +33,10 @@ pub inline fn Problem.cost(self, from: Size, to: Size) -> u64 {
   }
 }
 
+// A unit's *score* is its cost times a weight, plus 1 if it doesn't stay in place. So of two plans
+// with the same work, the one that leaves more in place scores less.
+pub inline fn score(cost: u64, weight: u32) -> i128 { i128(cost) * weight + min(cost, 1) }
+
 // Returns what the moves cost, or none if they break a rule.
 pub fn Problem.checked_work(self, moves: [IndexMove]) -> i128? {
   claim (result is not none) == @allows(moves)

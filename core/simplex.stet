@@ -3,7 +3,7 @@
 import random
 import ./heights { Heights }
 import ./histogram { Mass }
-import ./problem { Costs, IndexMove, Problem }
+import ./problem { Costs, IndexMove, Problem, score }
 import ./track { Track }
 import ./tree { Tree }
 
@@ -24,7 +24,11 @@ type Scan {
 // Shorter blocks give poorer pivots, and longer ones take more time to find each.
 const block_size = 64
 
-// Returns the cheapest moves, and heights that show it.
+// The method finds the plan with the lowest score. A cycle of moves only passes each target once,
+// so with a weight far above their number, no gain in what stays can make up for more work.
+const cost_weight: u32 = 1 << 31
+
+// Returns the cheapest moves that leave the most in place, and heights that show they're cheapest.
 pub fn propose(problem: Problem) -> (List<IndexMove>, Heights) {
   if problem.supply.size >= problem.demand.size { return optimize(problem) }
 
@@ -65,12 +69,15 @@ fn optimize(problem: Problem) -> (List<IndexMove>, Heights) {
   }
 
   heights = Heights {
-    from: List.filled_by(problem.supply.size, from => tree.source_height(from)),
-    to: tree.target_heights()[..problem.demand.size],
+    from: List.filled_by(problem.supply.size, from => in_costs(tree.source_height(from))),
+    to: tree.target_heights()[..problem.demand.size].map(in_costs),
   }
 
   (moves, heights)
 }
+
+// A height in the tree adds up the scores along a path, and rounding leaves just their costs.
+fn in_costs(height: i128) -> i128 { (height + cost_weight / 2).floor_div(cost_weight) }
 
 fn with_extra(masses: [Mass], extra: Int) -> List<Mass> {
   if Mass.of(extra) is some(mass) { masses + [mass] } else { masses }
@@ -82,6 +89,10 @@ inline fn cost_with_extras(problem: Problem, from: Size, to: Size) -> u64 {
   (is_real_source, is_real_target) = (from < problem.supply.size, to < problem.demand.size)
   if is_real_source and is_real_target { return problem.cost(from, to) }
   if is_real_source or is_real_target { 0 } else { 1 }
+}
+
+inline fn score_with_extras(problem: Problem, from: Size, to: Size) -> i128 {
+  score(cost_with_extras(problem, from, to), cost_weight)
 }
 
 // A heavy source needs an edge to many targets, so it gets extra turns in proportion to its mass.
@@ -125,7 +136,7 @@ fn Scan.improve(edit self, problem: Problem, edit tree: Tree) -> Bool {
       Pivot { to, saving } = @best_in_block(problem, tree, from, start)
       @favorites[from] = to
       if saving > 0 {
-        tree.pivot(from, rows + to, cost_with_extras(problem, from, to))
+        tree.pivot(from, rows + to, score_with_extras(problem, from, to))
         has_pivoted = true
       }
     }
@@ -143,12 +154,12 @@ inline fn Scan.best_in_block(self, problem: Problem, tree: Tree, from: Size, sta
   (favorite, parent) = (@favorites[from], tree.parent_target(from))
   var best = Pivot { to: favorite, saving: i128.min_value() }
   for to in [favorite, @heaviest] {
-    saving = height - target_heights[to] - cost_with_extras(problem, from, to)
+    saving = height - target_heights[to] - score_with_extras(problem, from, to)
     if saving > best.saving and to != parent { best = Pivot { to, saving } }
   }
 
   for to in start..min(start + block_size, @columns) {
-    saving = height - target_heights[to] - cost_with_extras(problem, from, to)
+    saving = height - target_heights[to] - score_with_extras(problem, from, to)
     if saving > best.saving and to != parent { best = Pivot { to, saving } }
   }
 

@@ -9,7 +9,7 @@
 import ./histogram { Mass }
 
 // Going through the root costs more than any direct move, so no mass is left there in the end.
-const root_cost: i128 = 1 << 64
+const root_cost: i128 = 1 << 96
 
 type Edge { flow: Int, cost: i128 }
 
@@ -64,7 +64,7 @@ pub fn Tree.shipment(self, node: Size) -> (Size, Size, Mass)? {
 
 // Adds the edge from `source` to `target`. That closes a cycle, so this sends as much as it can
 // around it, and removes an edge that has been emptied.
-pub fn Tree.pivot(edit self, source: Size, target: Size, cost: u64) {
+pub fn Tree.pivot(edit self, source: Size, target: Size, cost: i128) {
   @wake(source)
   apex = @common_ancestor(source, target)
   (source_side_node, source_side_flow) = @bottleneck(source, apex)

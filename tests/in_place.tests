@@ -1,4 +1,12 @@
-import earthmover { Histogram, Move, circle, from_counts, line, nearest, plan, plan_by_shape }
+import earthmover {
+  Fraction, Ground, Histogram, Move, circle, from_counts, line, nearest, nearest_by_shape, plan,
+  plan_by_shape,
+}
+import random
+import ./model {
+  SmallPiles, erratic_cost, gap, has_relay, is_honest, mass_in_place, most_in_place, overlap,
+  scaled_to, total, widened,
+}
 
 // Each move's source, target, mass and work.
 fn rows<Bin: Owned + Copy>(moves: [Move<Bin>]) -> List<(Bin, Bin, Int, i128)> {
@@ -6,6 +14,8 @@ fn rows<Bin: Owned + Copy>(moves: [Move<Bin>]) -> List<(Bin, Bin, Int, i128)> {
 }
 
 fn length(word: Text) -> Int { word.size }
+fn blocks_apart(a: (Int, Int), b: (Int, Int)) -> Int { gap(a.0, b.0) + gap(a.1, b.1) }
+fn squared_gap(from: Int, to: Int) -> Int { (from - to) * (from - to) }
 
 test "a shift along a line only carries one end to the other, in a plan or a search" {
   (from, to) = (from_counts([5, 5, 5, 0]), from_counts([0, 5, 5, 5]))
@@ -37,4 +47,97 @@ test "different bins with the same position are one place" {
   from = Histogram<Text>.of([("a", 2), ("ox", 2)])
   to = Histogram<Text>.of([("be", 2), ("cat", 2)])
   expect rows(plan(from, to, :line(length)).moves) == [("a", "cat", 2, 4), ("ox", "be", 2, 0)]
+}
+
+test "mass stays under a custom cost" {
+  from = Histogram<(Int, Int)>.of([((0, 0), 1), ((0, 1), 1)])
+  to = Histogram<(Int, Int)>.of([((0, 1), 1), ((1, 1), 1)])
+  expect rows(plan(from, to, :custom(blocks_apart)).moves)
+    == [((0, 0), (1, 1), 1, 2), ((0, 1), (0, 1), 1, 0)]
+}
+
+test "mass that stays counts toward a partial match" {
+  (from, to) = (from_counts([4, 4, 0]), from_counts([0, 4, 9]))
+  expect rows(plan(from, to, line(), :lighter).moves) == [(0, 2, 4, 8), (1, 1, 4, 0)]
+  expect rows(plan(from, to, line(), :exactly(6)).moves) == [(0, 2, 2, 4), (1, 1, 4, 0)]
+  expect rows(plan(from, to, line(), :exactly(3)).moves) == [(1, 1, 3, 0)]
+}
+
+test "mass doesn't stay if that would cost more" {
+  found = plan(from_counts([1, 1, 0]), from_counts([0, 1, 1]), :custom(squared_gap))
+  expect rows(found.moves) == [(0, 1, 1, 1), (1, 2, 1, 1)]
+}
+
+fn gap_with_fee(from: Int, to: Int, fee: Int) -> Int {
+  gap(from, to) + if gap(from, to) > 1 { fee } else { 0 }
+}
+
+test "one unit of work outweighs a long chain of mass that could stay" {
+  ones = List.filled(200, 1)
+  (fee, staying) = each((0, 199), (1, 0))
+  found = plan(from_counts(ones), from_counts([0] + ones), :custom(gap_with_fee(_, _, fee)))
+  expect found.distance == 200
+  expect mass_in_place(found.moves) == staying
+}
+
+// Few costs make many ties, and many moves that are free.
+fn coarse_cost(from: Int, to: Int, salt: u8) -> Int { erratic_cost(from, to, salt) % 3 }
+
+test "no cheapest plan leaves more in place, for any cost and amount" (
+  a: SmallPiles,
+  b: SmallPiles,
+  salt: u8,
+) {
+  (from, to) = (widened(a), widened(b))
+  costs: List<fn(Int, Int) -> Int> = [coarse_cost(_, _, salt), gap, squared_gap]
+  for cost in costs {
+    for required in 0..=min(total(from), total(to)) {
+      found = plan(Histogram.of(from), Histogram.of(to), :custom(cost), :exactly(required))
+      expect is_honest(found, from, to, required, cost)
+      expect mass_in_place(found.moves) == most_in_place(from, to, required, cost)
+    }
+  }
+}
+
+fn drawn_piles(edit rng: random.Rng) -> List<(Int, Int)> {
+  List.filled_by(1 + rng.below(30), _ => (rng.below(21) - 10, 1 + rng.below(5)))
+}
+
+fn place_on(bin: Int, lap: Int?) -> Int {
+  if lap is some(size) { bin.floor_mod(size) } else { bin }
+}
+
+test "on a line or a circle, what's in common stays and no place both sends and receives" (
+  seed: u64,
+) {
+  var rng = random.new(seed)
+  (from, to, lap) = (drawn_piles(edit rng), drawn_piles(edit rng), 1 + rng.below(24))
+  (source, target) = (Histogram.of(from), Histogram.of(to))
+  (ground, wraps_at): (Ground<Int>, Int?) = each((line(), none), (circle(lap), lap))
+  place_of = place_on(_, wraps_at)
+
+  most = min(total(from), total(to))
+  for required in [most, rng.below(most)] {
+    moves = plan(source, target, ground, :exactly(required)).moves
+    expect mass_in_place(moves) == min(required, overlap(from, to, place_of))
+    expect not has_relay(moves, place_of)
+  }
+
+  for tenths in [10, rng.below(10)] {
+    found = nearest_by_shape(source, [target], 1, ground, Fraction(tenths, 10)).neighbors[0].plan
+    common = found.common_total
+    in_common = overlap(scaled_to(from, common), scaled_to(to, common), place_of)
+    expect mass_in_place(found.moves) == min(common * tenths / 10, in_common)
+    expect not has_relay(found.moves, place_of)
+  }
+}
+
+test "the largest masses stay between the furthest bins" {
+  (far, mass) = (Int.max_value(), Int.max_value() / 2)
+  from = Histogram<Int>.of([(0, mass), (1, mass)])
+  to = Histogram<Int>.of([(1, mass), (far, mass)])
+  ground: Ground<Int> = each(line(), :custom(gap))
+  carried = each(mass, mass - 1)
+  expect rows(plan(from, to, ground, :exactly(mass + carried)).moves)
+    == [(0, far, carried, i128(far) * carried), (1, 1, mass, 0)]
 }

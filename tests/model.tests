@@ -55,6 +55,42 @@ pub fn least_work(
   works.min() else panic("there isn't that much mass")
 }
 
+// The most that any cheapest plan leaves in place. Here a unit of work outweighs carrying all of
+// the mass, so the remainder counts the units that are carried.
+pub fn most_in_place(
+  from: [(Int, Int)],
+  to: [(Int, Int)],
+  required: Int,
+  cost: fn(Int, Int) -> Int,
+) -> i128 {
+  weight = required + 1
+  least = least_work(from, to, required, (a, b) => if cost(a, b) == 0 {
+    0
+  } else {
+    cost(a, b) * weight + 1
+  })
+
+  required - least % weight
+}
+
+// The mass that two histograms have in common, place by place.
+pub fn overlap(from: [(Int, Int)], to: [(Int, Int)], place_of: fn(Int) -> Int) -> Int {
+  sources = from.map(((bin, mass)) => (place_of(bin), mass))
+  targets = to.map(((bin, mass)) => (place_of(bin), mass))
+  places = Set.of(sources.map(pile => pile.0)).keys()
+  places.sum(place => min(mass_at(sources, place), mass_at(targets, place)))
+}
+
+pub fn mass_in_place(moves: [Move<Int>]) -> Int {
+  moves.filter(move => move.work == 0).sum(move => Int(move.mass))
+}
+
+// Whether any place both sends mass to another and receives mass from another.
+pub fn has_relay(moves: [Move<Int>], place_of: fn(Int) -> Int) -> Bool {
+  carried = moves.filter(move => place_of(move.from) != place_of(move.to))
+  carried.any(arrival => carried.any(departure => place_of(arrival.to) == place_of(departure.from)))
+}
+
 // Checks the first three rules in NOTES.md.
 pub fn is_honest(
   plan: Plan<Int>,
