@@ -8,6 +8,7 @@ part duality
 
 import ./histogram { Mass }
 import ./problem { IndexMove, Problem }
+import ./track { Stop }
 
 // A height for each source, and one for each target.
 pub data Heights { from: List<i128>, to: List<i128> }
@@ -27,7 +28,8 @@ pub spec fn is_lower_bound(work: Int, problem: Problem) -> Bool {
   }
 }
 
-pub fn Heights.check_fair(self, problem: Problem) -> Bool {
+pub fn Heights.check_fair(self, problem: Problem, stops: [Stop]) -> Bool {
+  proved require problem.has_stops(stops)
   claim if result { @is_fair(problem) }
 
   if @from.size != problem.supply.size or @to.size != problem.demand.size { return false }
@@ -35,7 +37,7 @@ pub fn Heights.check_fair(self, problem: Problem) -> Bool {
     :by_table(rows) => every from, row in rows {
       every to, cost in row { @from[from] - @to[to] <= cost }
     }
-    :by_track(track) => track.check_drops(@from, @to)
+    :by_track(track) => track.check_drops(stops, @from, @to)
   }
 }
 

@@ -6,9 +6,9 @@ fn road(required: Int) -> Problem {
 const downhill = Heights { from: [9, 5], to: [4, 0] }
 
 test "heights are fair until some drop is above its cost" {
-  expect downhill.check_fair(road(3))
-  expect not Heights { from: [9, 6], to: [4, 0] }.check_fair(road(3))
-  expect not Heights { from: [9], to: [4, 0] }.check_fair(road(3))
+  expect downhill.check_fair(road(3), [])
+  expect not Heights { from: [9, 6], to: [4, 0] }.check_fair(road(3), [])
+  expect not Heights { from: [9], to: [4, 0] }.check_fair(road(3), [])
 }
 
 test "the bound is the drop from the lowest sources to the highest targets" {

@@ -2,7 +2,7 @@
 // a source is a bin that mass leaves, and a target is one where it arrives.
 
 import ./histogram { Mass }
-import ./track { Track }
+import ./track { Stop, Track }
 
 pub data IndexMove { from: Size, to: Size, mass: Mass }
 
@@ -21,6 +21,17 @@ fn has_size(costs: Costs, sources: Size, targets: Size) -> Bool {
 
 pub fn Problem.moves_everything(self) -> Bool {
   @required == @supply.sum() and @required == @demand.sum()
+}
+
+// A track's stops, which the sweep and the checks share so as to sort only once. A table has none.
+pub fn Problem.stops(self) -> List<Stop> {
+  claim @has_stops(result)
+
+  if @costs is :by_track(track) { track.stops() } else { [] }
+}
+
+pub spec fn Problem.has_stops(self, stops: [Stop]) -> Bool {
+  if @costs is :by_track(track) { track.has_stops(stops) } else { true }
 }
 
 pub inline fn Problem.cost(self, from: Size, to: Size) -> u64 {

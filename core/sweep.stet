@@ -8,10 +8,10 @@ import ./track { Stop, Track }
 type Leg { length: i128, flow: Int }
 
 // Returns the cheapest moves that leave the most in place, and heights that show they're cheapest.
-pub fn propose(problem: Problem, track: Track) -> (List<IndexMove>, Heights) {
+pub fn propose(problem: Problem, track: Track, sorted_stops: [Stop]) -> (List<IndexMove>, Heights) {
   require problem.moves_everything()
 
-  var stops = track.stops()
+  var stops = copy sorted_stops
   if track.circumference is not none and not stops.is_empty() {
     // Once a circle is cut at a leg that no mass needs, it's a line. The cut is between two
     // places, unless there's only one.

@@ -64,20 +64,22 @@ pub spec fn Track.exact_distance(self, a: Int, b: Int) -> Int {
 
 // All of the sources and targets, in order of position.
 pub fn Track.stops(self) -> List<Stop> {
-  claim every later in 0..result.size {
-    every earlier in 0..later { result[earlier].position <= result[later].position }
-  }
-
-  claim every stop in result {
-    stop.bin < if stop.is_source { @from.size } else { @to.size }
-  }
-
-  claim every bin, position in @from { result.has(Stop { position, is_source: true, bin }) }
-  claim every bin, position in @to { result.has(Stop { position, is_source: false, bin }) }
+  claim @has_stops(result)
 
   var stops = stops_at(@from, true) + stops_at(@to, false)
   stops.sort_by_int(stop => stop.position)
   stops
+}
+
+pub spec fn Track.has_stops(self, stops: [Stop]) -> Bool {
+  (every later in 0..stops.size {
+    every earlier in 0..later { stops[earlier].position <= stops[later].position }
+  })
+    and (every stop in stops {
+      stop.bin < if stop.is_source { @from.size } else { @to.size }
+    })
+    and (every bin, position in @from { stops.has(Stop { position, is_source: true, bin }) })
+    and (every bin, position in @to { stops.has(Stop { position, is_source: false, bin }) })
 }
 
 fn stops_at(positions: [Int], is_source: Bool) -> List<Stop> {
@@ -86,8 +88,14 @@ fn stops_at(positions: [Int], is_source: Bool) -> List<Stop> {
 
 // Checks that no source is higher above a target than the distance between them. It takes one pass
 // over the stops, in place of a test for each pair.
-pub fn Track.check_drops(self, source_heights: [i128], target_heights: [i128]) -> Bool {
+pub fn Track.check_drops(
+  self,
+  stops: [Stop],
+  source_heights: [i128],
+  target_heights: [i128],
+) -> Bool {
   require source_heights.size == @from.size, target_heights.size == @to.size
+  proved require @has_stops(stops)
   claim if result {
     every from in 0..@from.size {
       every to in 0..@to.size {
@@ -95,8 +103,6 @@ pub fn Track.check_drops(self, source_heights: [i128], target_heights: [i128]) -
       }
     }
   }
-
-  stops = @stops()
 
   var sources = Extremes {}, targets = Extremes {}
   for at, stop in stops {

@@ -10,7 +10,11 @@ test "the one-pass check agrees with testing every pair" (
 ) {
   (from, to) = (sources.map(point => point.0 + 3), targets.map(point => point.0 + 3))
   track = if is_circle { Track.circle(from, to, 7) } else { Track { from, to } }
-  expect track.check_drops(sources.map(point => i128(point.1)), targets.map(point => i128(point.1)))
+  expect track.check_drops(
+    track.stops(),
+    sources.map(point => i128(point.1)),
+    targets.map(point => i128(point.1)),
+  )
     == sources.all(
       ((x, high)) => targets.all(((y, low)) => high - low <= track.distance(x + 3, y + 3))
     )
