@@ -34,6 +34,11 @@ pub spec fn Problem.has_stops(self, stops: [Stop]) -> Bool {
   if @costs is :by_track(track) { track.has_stops(stops) } else { true }
 }
 
+// A source's mass, or the negative of a target's.
+pub fn Problem.surplus_at(self, stop: Stop) -> Int {
+  if stop.is_source { @supply[stop.bin] } else { -@demand[stop.bin] }
+}
+
 pub inline fn Problem.cost(self, from: Size, to: Size) -> u64 {
   require from < @supply.size, to < @demand.size
   claim result == @unit_cost(from, to)

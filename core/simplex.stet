@@ -4,6 +4,7 @@ import random
 import ./heights { Heights }
 import ./histogram { Mass }
 import ./problem { Costs, IndexMove, Problem, score }
+import ./staying { TieBreak }
 import ./track { Track }
 import ./tree { Tree }
 
@@ -28,11 +29,26 @@ const block_size = 64
 // so with a weight far above their number, no gain in what stays can make up for more work.
 const cost_weight: u32 = 1 << 31
 
-// Returns the cheapest moves that leave the most in place, and heights that show they're cheapest.
-pub fn propose(problem: Problem) -> (List<IndexMove>, Heights) {
-  if problem.supply.size >= problem.demand.size { return optimize(problem) }
+// Returns the cheapest moves that leave the most in place, and heights that show each of those.
+pub fn propose(problem: Problem) -> (List<IndexMove>, Heights, TieBreak) {
+  // The tree is quickest with few targets.
+  (moves, heights) = if problem.supply.size >= problem.demand.size {
+    optimize(problem)
+  } else {
+    optimize_backward(problem)
+  }
 
-  // The tree is quickest with few targets, so this solves the problem backward.
+  (
+    moves,
+    Heights { from: heights.from.map(in_costs), to: heights.to.map(in_costs) },
+    TieBreak { weight: cost_weight, heights },
+  )
+}
+
+// A height in the tree adds up the scores along a path, and rounding leaves just their costs.
+fn in_costs(height: i128) -> i128 { (height + cost_weight / 2).floor_div(cost_weight) }
+
+fn optimize_backward(problem: Problem) -> (List<IndexMove>, Heights) {
   (moves, heights) = optimize(reversed(problem))
   (
     moves.map(move => IndexMove { from: move.to, to: move.from, mass: move.mass }),
@@ -69,15 +85,12 @@ fn optimize(problem: Problem) -> (List<IndexMove>, Heights) {
   }
 
   heights = Heights {
-    from: List.filled_by(problem.supply.size, from => in_costs(tree.source_height(from))),
-    to: tree.target_heights()[..problem.demand.size].map(in_costs),
+    from: List.filled_by(problem.supply.size, from => tree.source_height(from)),
+    to: tree.target_heights()[..problem.demand.size],
   }
 
   (moves, heights)
 }
-
-// A height in the tree adds up the scores along a path, and rounding leaves just their costs.
-fn in_costs(height: i128) -> i128 { (height + cost_weight / 2).floor_div(cost_weight) }
 
 fn with_extra(masses: [Mass], extra: Int) -> List<Mass> {
   if Mass.of(extra) is some(mass) { masses + [mass] } else { masses }

@@ -1,9 +1,11 @@
 // Solves a transport problem. Fast code proposes the moves, and proved checks decide.
 
-import ./heights { is_lower_bound }
+import ./heights { Heights, is_lower_bound }
 import ./problem { IndexMove, Problem, is_in_listing_order }
 import ./simplex
+import ./staying { TieBreak }
 import ./sweep
+import ./track { Stop }
 
 pub data Solution { distance: i128, moves: List<IndexMove> }
 
@@ -18,16 +20,28 @@ pub fn solve(problem: Problem) -> Solution {
   claim is_in_listing_order(result.moves)
 
   stops = problem.stops()
-  (proposed, heights) = match problem.costs {
-    :by_track(track) if problem.moves_everything() => sweep.propose(problem, track, stops)
-    :by_track(_) | :by_table(_) => simplex.propose(problem)
-  }
-
+  (proposed, heights, tie_break) = propose(problem, stops)
   moves = proposed.sorted_by(move => (move.from, move.to))
   distance = problem.checked_work(moves) else panic("the solver's moves break a rule")
   if not heights.check_fair(problem, stops) or heights.least_work(problem) != distance {
     panic("the solver's heights don't show that its moves are the cheapest")
   }
 
+  if not tie_break.check(problem, stops, moves) {
+    panic("the solver's heights don't show that its moves leave the most in place")
+  }
+
   Solution { distance, moves }
+}
+
+fn propose(problem: Problem, stops: [Stop]) -> (List<IndexMove>, Heights, TieBreak) {
+  :by_track(track) = problem.costs else return simplex.propose(problem)
+  if problem.moves_everything() {
+    (moves, heights) = sweep.propose(problem, track, stops)
+    return (moves, heights, TieBreak.on_track(problem, stops))
+  }
+
+  // Checking the simplex method's own tie break would take a look at every pair.
+  (moves, heights, _) = simplex.propose(problem)
+  (moves, heights, TieBreak.on_track(problem, stops))
 }

@@ -22,16 +22,11 @@ pub fn propose(problem: Problem, track: Track, sorted_stops: [Stop]) -> (List<In
   (moves_along(problem, stops), heights_along(problem, stops, legs_of(problem, track, stops)))
 }
 
-// A source's mass, or the negative of a target's.
-fn surplus_at(problem: Problem, stop: Stop) -> Int {
-  if stop.is_source { problem.supply[stop.bin] } else { -problem.demand[stop.bin] }
-}
-
 // The leg after each stop. The last leg carries nothing, and on a line it has no length either.
 fn legs_of(problem: Problem, track: Track, stops: [Stop]) -> List<Leg> {
   var legs = List<Leg>(), flow = 0
   for at, stop in stops {
-    flow += surplus_at(problem, stop)
+    flow += problem.surplus_at(stop)
     next = stops.get(at + 1) else stops[0]
     legs.push(Leg { length: length_between(track, stop, next), flow })
   }
@@ -63,7 +58,7 @@ fn median_leg(legs: [Leg]) -> Size {
 // Each place fills its own targets first, and then has only mass to send or only room to fill. That
 // changes no leg's flow, so it adds no work.
 fn moves_along(problem: Problem, stops: [Stop]) -> List<IndexMove> {
-  var surpluses = stops.map(stop => surplus_at(problem, stop)), moves = List<IndexMove>(), start = 0
+  var surpluses = stops.map(stop => problem.surplus_at(stop)), moves = List<IndexMove>(), start = 0
   for place in stops.chunks_by(stop => stop.position) {
     match_in_order(place, edit surpluses[start..start + place.size], edit moves)
     start += place.size
