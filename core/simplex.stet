@@ -8,8 +8,9 @@ import ./staying { TieBreak }
 import ./track { Track }
 import ./tree { Tree }
 
-// A move that isn't in the tree, and what each unit would save by taking it.
-type Pivot { to: Size, saving: i128 }
+// A move that isn't in the tree, and the height that it would give its source. Each unit saves as
+// much as that's below the source's height now.
+type Pivot { to: Size, height: i128 }
 
 // The search for pivots goes through the table of all sources and targets, a block at a time. A
 // block is a short stretch of one row, and the next is in another row. The moves that save anything
@@ -146,9 +147,9 @@ fn Scan.improve(edit self, problem: Problem, edit tree: Tree) -> Bool {
   for round in 0..rounds {
     for turn, from in @turns {
       start = (turn + round) % rounds * block_size
-      Pivot { to, saving } = @best_in_block(problem, tree, from, start)
+      Pivot { to, height } = @best_in_block(problem, tree, from, start)
       @favorites[from] = to
-      if saving > 0 {
+      if height < tree.source_height(from) {
         tree.pivot(from, rows + to, score_with_extras(problem, from, to))
         has_pivoted = true
       }
@@ -163,18 +164,28 @@ fn Scan.improve(edit self, problem: Problem, edit tree: Tree) -> Bool {
 // edge to the source's parent is passed over, because it always saves 0 and would stay the
 // favorite.
 inline fn Scan.best_in_block(self, problem: Problem, tree: Tree, from: Size, start: Size) -> Pivot {
-  (height, target_heights) = (tree.source_height(from), tree.target_heights())
+  target_heights = tree.target_heights()
   (favorite, parent) = (@favorites[from], tree.parent_target(from))
-  var best = Pivot { to: favorite, saving: i128.min_value() }
+  var best = Pivot { to: favorite, height: i128.max_value() }
   for to in [favorite, @heaviest] {
-    saving = height - target_heights[to] - score_with_extras(problem, from, to)
-    if saving > best.saving and to != parent { best = Pivot { to, saving } }
+    best.consider(to, target_heights[to] + score_with_extras(problem, from, to), parent)
   }
 
-  for to in start..min(start + block_size, @columns) {
-    saving = height - target_heights[to] - score_with_extras(problem, from, to)
-    if saving > best.saving and to != parent { best = Pivot { to, saving } }
+  // Most of the time goes here, so a block that's all in one row of a table reads it directly.
+  end = min(start + block_size, @columns)
+  if problem.costs is :by_table(rows) and rows.get(from) is some(row) and end <= row.size {
+    for to in start..end {
+      best.consider(to, target_heights[to] + score(row[to], cost_weight), parent)
+    }
+  } else {
+    for to in start..end {
+      best.consider(to, target_heights[to] + score_with_extras(problem, from, to), parent)
+    }
   }
 
   best
+}
+
+inline fn Pivot.consider(edit self, to: Size, height: i128, parent: Size?) {
+  if height < @height and to != parent { (@to, @height) = (to, height) }
 }

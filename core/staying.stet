@@ -70,5 +70,5 @@ fn uses_lowest_first(
     highest = max(highest, levels[bin_of(move)])
   }
 
-  every bin, mass in masses { levels[bin] >= highest or used[bin] == mass }
+  every bin, mass in masses { used[bin] == mass or levels[bin] >= highest }
 }

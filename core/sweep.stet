@@ -59,6 +59,7 @@ fn median_leg(legs: [Leg]) -> Size {
 // changes no leg's flow, so it adds no work.
 fn moves_along(problem: Problem, stops: [Stop]) -> List<IndexMove> {
   var surpluses = stops.map(stop => problem.surplus_at(stop)), moves = List<IndexMove>(), start = 0
+  moves.reserve(stops.size)
   for place in stops.chunks_by(stop => stop.position) {
     match_in_order(place, edit surpluses[start..start + place.size], edit moves)
     start += place.size
