@@ -11,6 +11,7 @@ import ./core/plans { follows_listings, plan_of }
 import ./core/ranking { all_precede, is_in_order, is_listed, is_within, rank }
 import ./core/shape { can_compare_shapes, in_common_units, is_common_total, is_first_reason }
 import ./core/solver { solve }
+import ./core/staying { is_most_in_place }
 import ./core/track { distance_around }
 
 pub type Histogram<Bin: Owned + Copy> = histogram.Histogram<Bin>
@@ -95,7 +96,8 @@ pub fn circle(circumference: Circumference) -> Ground<Int> {
 
 fn own_position(bin: Int) -> Int { bin }
 
-// Returns the cheapest way to move `from` into the shape of `to`, and its cost.
+// Returns the cheapest way to move `from` into the shape of `to`, and its cost. If several are
+// cheapest, it's one that leaves the most mass in place, on moves that cost nothing.
 pub fn plan<Bin: Owned + Copy>(
   from: Histogram<Bin>,
   to: Histogram<Bin>,
@@ -126,6 +128,20 @@ pub fn plan<Bin: Owned + Copy>(
   // No other plan is cheaper.
   claim if succeeds {
     is_lower_bound(result.distance, problem_of(from, to, ground, amount))
+  }
+
+  // None that's as cheap leaves more in place, and on a line or a circle none at all does.
+  claim if succeeds {
+    is_most_in_place(result.mass_in_place(), result.distance, problem_of(from, to, ground, amount))
+  }
+
+  // On a line or a circle, no place both sends mass to another and receives mass from another.
+  claim if succeeds and ground is not :custom(_) {
+    every arrival in result.moves {
+      every departure in result.moves {
+        if arrival.work > 0 and departure.work > 0 { ground.cost(departure.from, arrival.to) > 0 }
+      }
+    }
   }
 
   // The moves are in order of source and then of target, as the histograms list them.
@@ -252,7 +268,8 @@ pub fn plan_by_shape<Bin: Owned + Copy>(
       and every move in result.moves { move.work == move.mass * ground.cost(move.from, move.to) }
   }
 
-  // Its moves are those of `plan` in common units, so they're the cheapest, and are in order.
+  // Its moves are those of `plan` in common units, so they're the cheapest, leave the most in
+  // place, and are in order.
   claim if succeeds
       and in_common_units(from, to, share) returns (source, target, mass)
       and plan(source, target, ground, :exactly(mass)) returns found {

@@ -41,6 +41,7 @@ pub fn problem_of<Bin: Owned + Copy>(
   claim if fails reason { is_true_reason(reason, from, to, ground, amount) }
   claim if succeeds { result.supply == from.masses and result.demand == to.masses }
   claim if succeeds { result.required == amount.mass(from.total, to.total) }
+  claim if succeeds { (result.costs is :by_table(_)) == (ground is :custom(_)) }
   claim if succeeds {
     every source in 0..from.bins.size {
       every target in 0..to.bins.size {

@@ -28,6 +28,7 @@ pub fn plan_of<Bin: Owned + Copy>(
   claim result.distance == solution.distance
   claim result.moves.sum(move => move.work) == problem.work(solution.moves)
   claim result.moves.sum(move => move.mass) == solution.moves.sum(move => move.mass)
+  claim result.mass_in_place() == problem.mass_in_place(solution.moves)
   claim result.names(solution.moves, from, to)
   claim every at, move in solution.moves {
     result.moves[at].work == result.moves[at].mass * problem.unit_cost(move.from, move.to)
@@ -82,6 +83,10 @@ spec fn Plan.names<Bin: Owned + Copy>(
       and identical(@moves[at].to, to.bins[move.to])
       and @moves[at].mass == move.mass
   }
+}
+
+pub spec fn Plan.mass_in_place(self) -> Int {
+  @moves.sum(move => if move.work == 0 { move.mass } else { 0 })
 }
 
 pub spec fn Plan.taken_from(self, bin: Bin) -> Int {

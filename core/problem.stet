@@ -117,6 +117,10 @@ pub spec fn Problem.work(self, moves: [IndexMove]) -> Int {
   moves.sum(move => move.mass * @unit_cost(move.from, move.to))
 }
 
+pub spec fn Problem.mass_in_place(self, moves: [IndexMove]) -> Int {
+  moves.sum(move => if @unit_cost(move.from, move.to) == 0 { move.mass } else { 0 })
+}
+
 pub spec fn Problem.unit_cost(self, from: Int, to: Int) -> Int {
   claim result >= 0
 

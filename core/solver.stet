@@ -3,7 +3,7 @@
 import ./heights { Heights, is_lower_bound }
 import ./problem { IndexMove, Problem, is_in_listing_order }
 import ./simplex
-import ./staying { TieBreak }
+import ./staying { TieBreak, has_no_relay, is_most_in_place }
 import ./sweep
 import ./track { Stop }
 
@@ -18,6 +18,8 @@ pub spec fn is_cheapest(solution: Solution, problem: Problem) -> Bool {
 pub fn solve(problem: Problem) -> Solution {
   claim is_cheapest(result, problem)
   claim is_in_listing_order(result.moves)
+  claim is_most_in_place(problem.mass_in_place(result.moves), result.distance, problem)
+  claim if problem.costs is :by_track(_) { has_no_relay(result.moves, problem) }
 
   stops = problem.stops()
   (proposed, heights, tie_break) = propose(problem, stops)
