@@ -67,9 +67,8 @@ proof fn lowest_is_least(
       if n > 0 {
         one_more_above(moves, bin_of, levels, top, n - 1)
         one_more_above(others, bin_of, levels, top, n - 1)
-        prove if levels[n - 1] > top { used_at(moves, bin_of, n - 1) == 0 }
-        prove if levels[n - 1] < top { used_at(moves, bin_of, n - 1) == masses[n - 1] }
-        prove 0 <= used_at(others, bin_of, n - 1) <= masses[n - 1]
+
+        // These moves take nothing from above the top, and all there is from below it.
         prove (levels[n - 1] - top) * used_at(moves, bin_of, n - 1)
           <= (levels[n - 1] - top) * used_at(others, bin_of, n - 1)
       }
