@@ -58,6 +58,21 @@ The **amount** says how much mass moves. The distance is the total work, and isn
 | `:lighter` | All of the histogram with the smaller total. In a search, that favors light candidates |
 | `:exactly(mass)` | That many units, whichever are cheapest. It's refused if either side has fewer |
 
+## What stays in place
+Mass **stays in place** when its move costs nothing. It's still listed as a move, with a `work` of 0.
+
+| Ground | The moves that stay in place |
+|-|-|
+| A line | Those between bins with the same position, even if they're different bins |
+| A circle | The same, counting positions that are whole laps apart |
+| A custom cost | Those whose cost is 0 |
+
+A plan leaves as much in place as any cheapest plan can, and carries only the rest. So on a line, [5, 5, 5, 0] becomes [0, 5, 5, 5] by carrying 5 from bin 0 to bin 3, while the other 10 stay. That goes for every amount and share, for plans by shape, and for the plans that searches return. Where a choice is left, the same input always gives the same plan.
+
+- On a line or a circle, all that the two histograms have in common at each place stays. No place both sends mass to another place and receives mass from another.
+- In a partial match, mass that stays counts toward the amount or the share. If more could stay than was asked for, just what was asked for stays, and nothing is carried.
+- A plan never costs more so that more can stay, which only matters with a custom cost. By squared distance, [1, 1, 0] becomes [0, 1, 1] by shifting both units for 2, since leaving one in place would cost 4.
+
 ## By shape
 Real samples rarely have equal totals. The calls by shape treat each histogram as weighing exactly 1, and round nothing. They take every ground, and bins of any type, floats included.
 
@@ -138,19 +153,21 @@ By shape:
 - moves exactly the required mass;
 - never takes more from a bin than it holds, or brings a bin more than the target has there, and the same for each listing of a repeated bin;
 - costs exactly the reported distance;
-- is the cheapest there is.
+- is the cheapest there is;
+- leaves as much in place as any other cheapest plan, and on a line or a circle as much as any plan at all;
+- on a line or a circle, has no place that both sends mass to another place and receives mass from another.
 
 A plan by shape goes through the same check in its common units. It's proved that it then moves exactly the share, and takes from or brings to no bin more than its part of the whole.
 
 The proofs are checked for Int bins with any cost or position function, and those about `plan`, `lower_bound` and `nearest` also for the demo's and the benchmark's bins. They cover the calls that return, so they don't rule out a panic or a call that never ends. Arithmetic that isn't proved to fit is checked as it runs, so an overflow would be a panic and not a wrong answer.
 
 **Only tested:**
-- The solvers finish and pass that check. Distances are compared with an exhaustive search and with a minimum cost flow.
+- The solvers finish and pass that check. Distances are compared with an exhaustive search and with a minimum cost flow, and the mass in place with an exhaustive search and with the histograms' overlap.
 - The simplex method is quick on problems of many shapes. The test allows several times as long as they take, and no limit is proved.
 - No arithmetic overflows, even at the largest masses, common totals, positions and custom costs.
 - The bounds are tight enough to skip anything. A bound of 0 would meet the proofs.
 - Size changes no search by shape, or which negative cost a refusal names.
-- A search by shape is as quick as the table says, within a few times.
+- A plan for a million bins on a line, and a search by shape, are as quick as the table says, within a few times.
 - A fraction's text and float are right.
 - The count of skipped candidates is right.
 - Two listings have at most one move between them.
