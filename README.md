@@ -145,9 +145,9 @@ By shape:
 - The common total is the smallest at which the share and every listing are whole, and scaling to it keeps each listing's exact part of the whole.
 - A plan's moves are those that `plan` gives for the share of the scaled histograms, and its distance is their work divided by the common total.
 - A bound is never negative, or above the distance.
-- A plan or a bound is refused exactly when one of the five faults applies, and names the first. A product of totals and denominator that fits in an Int is safe from the fourth.
+- A plan or a bound is refused exactly when one of the five faults under [By shape](#by-shape) applies, and names the first. The common total is never too large if the product of the two totals and the share's denominator fits in an Int.
 - A search returns what planning every candidate, dropping those beyond the limit, sorting and keeping the count would. It's refused exactly when one of its plans would be, and names the first, with that plan's reason.
-- Size never changes a plan, or whether two histograms have a common total that fits.
+- Multiplying all of a histogram's masses by the same positive number never changes a plan, or whether the common total fits.
 
 **Checked on every call.** The solvers aren't proved, but each plan goes through a check before it's returned, and a plan that failed would cause a panic. It's proved that a plan which passes:
 - moves exactly the required mass;
@@ -159,14 +159,16 @@ By shape:
 
 A plan by shape goes through the same check in its common units. It's proved that it then moves exactly the share, and takes from or brings to no bin more than its part of the whole.
 
-The proofs are checked for Int bins with any cost or position function, and those about `plan`, `lower_bound` and `nearest` also for the demo's and the benchmark's bins. They cover the calls that return, so they don't rule out a panic or a call that never ends. Arithmetic that isn't proved to fit is checked as it runs, so an overflow would be a panic and not a wrong answer.
+The proofs are checked for Int bins with any cost or position function, and those about `plan`, `lower_bound` and `nearest` also for the demo's and the benchmark's bins. Other bins, such as text or floats, run the same code, but the proofs aren't checked for them here.
+
+The proofs cover the calls that return, so they don't rule out a panic or a call that never ends. Arithmetic that isn't proved to fit is checked as it runs, so an overflow would be a panic and not a wrong answer.
 
 **Only tested:**
 - The solvers finish and pass that check. Distances are compared with an exhaustive search and with a minimum cost flow, and the mass in place with an exhaustive search and with the histograms' overlap.
-- The simplex method is quick on problems of many shapes. The test allows several times as long as they take, and no limit is proved.
+- The simplex method is quick on problems of many shapes. The test allows several times as long as they take, and no limit is proved. It leaves out one kind that's known to be slow: a cost of 0 within a tolerance and 1 beyond it can take 40 s or more for 2,000 bins a side.
 - No arithmetic overflows, even at the largest masses, common totals, positions and custom costs.
 - The bounds are tight enough to skip anything. A bound of 0 would meet the proofs.
-- Size changes no search by shape, or which negative cost a refusal names.
+- Multiplying all of a histogram's masses by the same positive number never changes a search by shape, or which negative cost a refusal by shape names.
 - A plan for a million bins on a line, and a search by shape, are as quick as the table says, within a few times.
 - A fraction's text and float are right.
 - The count of skipped candidates is right.
