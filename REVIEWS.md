@@ -1,5 +1,76 @@
 # Reviews
 
+## 2027-01-07, a second look, at 5c80846
+I found two more bugs, and no wrong answer or panic. The code hasn't changed since the review below, so its two bugs are still open, and these are numbered after them. Bug 3 is the worst of the four.
+
+### Bug 3: a program that calls `nearest` can't be released
+Make a program with `stet new app tool`, add the package by `stet add` as README.md says, and empty src/ and test/. Put this in src/main.stet, and run `stet check --fix`, `stet accept` and `stet release`.
+
+```stet
+import local/earthmover { from_counts, line, nearest }
+
+fn main() {
+  found = nearest(from_counts([1, 0]), [from_counts([0, 1])], 1, line())
+  for neighbor in found.neighbors { Console.print("{neighbor.plan.distance}") }
+}
+```
+
+**Right:** a release that prints 1. SPEC.md asks for a package that other programs import, and this one makes no claim of its own.
+
+**Seen:** `stet run` prints 1 and `stet build` passes, but `stet release` builds nothing. After 30 to 60 s it says:
+
+```
+deps/local.earthmover/core/ranking.stet:66: not proved: it needs a `proved require` to give an answer here, and that leads to `Neighbor.candidate`, which is ordinary code that may panic or never return
+```
+
+README.md's first example and demo/main.stet are refused in the same way when they're the caller, and the example fails `stet prove --thorough` too. Running `stet prove deps` first doesn't help. Programs that use only the other calls, `nearest_by_shape` included, are released.
+
+It's new with the last ticket: this program is released with the package at c595cb1, and refused at 6cf5ab4. The package's own `stet release` passes, so it takes a separate program to see it.
+
+### Bug 4: a cost with a longest allowed move takes over a minute for 3,000 bins
+A move costs its length, and a large penalty if it's too long, which is the only way that a caller has to forbid one. It's like bug 1, but README.md doesn't warn of it, and it's slow even when no move is free.
+
+```stet
+import earthmover { from_counts, plan }
+
+fn within(from: Int, to: Int, reach: Int) -> Int {
+  gap = (from - to).abs()
+  if gap <= reach { gap } else { 1_000_000 }
+}
+
+fn main() {
+  ones = List.filled(2000, 1)
+  shifted = List.filled(100, 0) + ones
+  Console.print("{plan(from_counts(ones), from_counts(shifted), :custom(within(_, _, 2))).distance}")
+}
+```
+
+**Right:** 98,003,804, as 1,902 units go 2 each and 98 pay the penalty. README.md gives 1 s, or up to 5 s, for 2,000 bins a side.
+
+**Seen:** the right distance, after 20 s. These times are from `stet build`, with one unit in each bin.
+
+| Bins a side | The bins | Reach | Time |
+|-|-|-|-|
+| 1,000 | shifted by 100 | 2 | 1.5 s |
+| 2,000 | shifted by 100 | 2 | 20 s |
+| 3,000 | shifted by 100 | 2 | 79 s |
+| 2,000 | 0, 2, 4, … to 1, 3, 5, …, so none stays or pays the penalty | 2 | 14 s |
+| 3,000 | the same | 2 | 44 s |
+| 2,000 | shifted by 100 | 10,000, for comparison | 0.35 s |
+
+A cost with no step in it can be slow too. Moving `:exactly(1000)` between those 2,000 even and odd bins takes 16 s by the relative gap, `1_000_000 * (from - to).abs() / (from + to + 1)`.
+
+### For the owner to decide
+- **Should a caller have to wait for the package's proofs?** README.md's example of `nearest_by_shape` takes 35 s to release in a new program, where one that only plans takes 1 s. With both searches on 16 types of bin, `stet prove` hadn't finished when I stopped it at 200 s. README.md doesn't mention this.
+
+### What I tried
+- Adding the package to new programs, and running, proving and releasing them.
+- Every plan, bound and search on 16 types of bin, among them optionals, arrays, recursive variants, empty records, records that hold a Map or a function, fractions, and histograms whose cost calls `plan` itself. All gave the right answers.
+- 20,000 random plans of up to 200 bins a side, many at 62 to 65 and 127 to 129, with repeated bins and the largest totals, positions and circles. With convex costs, distances agreed with matching in sorted order. On lines and circles, whole or partial, the mass in place was the overlap up to the amount, and swapping, mirroring and shuffling the two sides never changed the distance.
+- About 2,500 timed plans of 2,000 bins a side, with 12 kinds of histogram and 27 grounds, such as concave, one-way and random costs, and a fixed charge for each move. Of those, 28 took over 5 s, and 20 of the 28 had a longest allowed move.
+- Lopsided plans. The slowest took 9 s for 100,000 bins against 256, and 17 s for a million against 24.
+- A million bins with strided positions, one far outlier, or all on a circle of 24, and scaling a million strided, tuple or text bins. Each took under a second. Searches of a million tied candidates took 1 to 3 s.
+
 ## 2027-01-07, at c427ebd
 I found no wrong answer and no panic. There are two bugs, one of time and one of memory.
 
