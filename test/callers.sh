@@ -23,7 +23,7 @@ release() {
   stet add "$package" local/earthmover > ../report.txt 2>&1 || fail "it should add the package"
   stet release > ../report.txt 2>&1 || fail "it should be released"
   stet prove --thorough > ../report.txt 2>&1 || fail "it should pass its thorough proof"
-  "out/$name" > ../report.txt 2>&1 || fail "it should run"
+  out/main > ../report.txt 2>&1 || fail "it should run"
   [ "$(cat ../report.txt)" = "$2" ] || fail "it should print $2"
 }
 
@@ -33,5 +33,62 @@ import local/earthmover { from_counts, line, nearest }
 fn main() {
   found = nearest(from_counts([1, 0]), [from_counts([0, 1])], 1, line())
   for neighbor in found.neighbors { Console.print("{neighbor.plan.distance}") }
+}
+END
+
+# Prints README.md's example with this number.
+example() {
+  awk -v n="$1" '/^```$/ { on = 0 } on; /^```stet$/ { on = ++seen == n }' "$package/README.md"
+}
+
+example 1 | release first 'candidate 2 is at 1
+candidate 1 is at 6
+5 from Oslo to Oslo costs 0
+3 from Rome to Oslo costs 21'
+
+example 2 | release second 'day 2 is at 0
+day 1 is at 1/4'
+
+[ -z "$(example 3)" ] || fail "README.md has another example, which should be released here too"
+
+# What a release has to prove depends on the calls that it reaches, and on its types of bin.
+release everything '3 3 3 3 3 3
+1 1 1 1 1 1
+2 2 2 2 2 2
+5 5 5 5 5 5
+4 0.5' <<'END'
+import local/earthmover {
+  Fraction, Ground, Histogram, circle, from_counts, line, lower_bound, lower_bound_by_shape,
+  nearest, nearest_by_shape, plan, plan_by_shape,
+}
+
+data Place { name: Text, miles: F64 }
+
+fn miles(place: Place) -> Int { place.miles.to_int() else panic("a distance is finite") }
+fn extra_letters(from: Text, to: Text) -> Int { to.size - from.size }
+
+// Every call gives the cost of moving one unit from the first bin to the second.
+fn show<Bin: Owned + Copy>(first: Bin, second: Bin, ground: Ground<Bin>) {
+  (from, to) = (Histogram<Bin>.of([(first, 1)]), Histogram<Bin>.of([(second, 1)]))
+  ranking = nearest(from, [to], 1, ground)
+  shape_ranking = nearest_by_shape(from, [to], 1, ground, limit: Fraction(9, 1))
+  answers: List<Text> = [
+    "{plan(from, to, ground).distance}",
+    "{lower_bound(from, to, ground)}",
+    "{ranking.neighbors[0].plan.distance}",
+    "{plan_by_shape(from, to, ground).distance}",
+    "{lower_bound_by_shape(from, to, ground)}",
+    "{shape_ranking.neighbors[0].plan.distance}",
+  ]
+
+  Console.print(answers.join(" "))
+}
+
+fn main() {
+  show(0, 3, line())
+  show(23, 0, circle(24))
+  show<Text>("Oslo", "Bergen", :custom(extra_letters))
+  show(Place { name: "dock", miles: 1.0 }, Place { name: "mill", miles: 6.0 }, :line(miles))
+  Console.print("{from_counts([1, 1]).scaled_and_rounded(4).total} {Fraction(1, 2).to_float()}")
 }
 END
