@@ -63,12 +63,9 @@ pub fn rank<Found: Ranked>(
   neighbor_at: fn(Size) -> Found,
   limit: Found.Distance? = none,
 ) -> (List<Found>, Size) {
-  proved require every index in 0..bounds.size {
-    if neighbor_at(index) returns found { found.candidate() == index }
-  }
-
+  // This isn't a `proved require`, since every program that searches would have to prove it again.
   spec are_bounds_true = every index, bound in bounds {
-    if neighbor_at(index) returns found { bound <= found.distance() }
+    if neighbor_at(index) returns found { found.candidate() == index and bound <= found.distance() }
   }
 
   claim result.0.size <= count
@@ -76,8 +73,10 @@ pub fn rank<Found: Ranked>(
   claim every neighbor in result.0 { is_within(neighbor.distance(), limit) }
   claim if are_bounds_true { is_in_order(result.0) }
   claim every neighbor in result.0 {
-    neighbor.candidate() < bounds.size
-      and if neighbor_at(neighbor.candidate()) returns found { identical(neighbor, found) }
+    if are_bounds_true {
+      neighbor.candidate() < bounds.size
+        and if neighbor_at(neighbor.candidate()) returns found { identical(neighbor, found) }
+    }
   }
 
   claim every index in 0..bounds.size {
@@ -98,7 +97,9 @@ pub fn rank<Found: Ranked>(
 
     // Each candidate is in the queue or among the neighbors, just once.
     invariant every index in 0..bounds.size {
-      entries_for(queue.items(), index) + neighbors.count(each => each.candidate() == index) == 1
+      if are_bounds_true {
+        entries_for(queue.items(), index) + neighbors.count(each => each.candidate() == index) == 1
+      }
     }
 
     // The neighbors are in order, and ahead of everything in the queue.
@@ -111,7 +112,7 @@ pub fn rank<Found: Ranked>(
     invariant every entry in queue.items() {
       if entry.planned is some(known) {
         entry.key == known.distance()
-          and entry.index == known.candidate()
+          and (not are_bounds_true or entry.index == known.candidate())
           and if neighbor_at(entry.index) returns found { identical(known, found) }
       } else {
         entry.key == bounds[entry.index]
@@ -120,13 +121,17 @@ pub fn rank<Found: Ranked>(
 
     // A plan stays with the candidate that it was made for.
     invariant every neighbor in neighbors {
-      neighbor.candidate() < bounds.size
-        and if neighbor_at(neighbor.candidate()) returns found { identical(neighbor, found) }
+      if are_bounds_true {
+        neighbor.candidate() < bounds.size
+          and if neighbor_at(neighbor.candidate()) returns found { identical(neighbor, found) }
+      }
     }
 
     spec before = queue.items()
     prove every other in 0..bounds.size {
-      is_listed(neighbors, other) or any entry in before { entry.index == other }
+      not are_bounds_true
+        or is_listed(neighbors, other)
+        or any entry in before { entry.index == other }
     }
 
     first = queue.pop(comes_first) else break
@@ -135,7 +140,8 @@ pub fn rank<Found: Ranked>(
     prove every entry in queue.items() { entry.index < bounds.size and entry.key >= key }
     if limit is some(farthest) and key > farthest {
       prove every other in 0..bounds.size {
-        is_listed(neighbors, other)
+        not are_bounds_true
+          or is_listed(neighbors, other)
           or any entry in before { entry.index == other and entry.key >= key }
       }
 
@@ -156,11 +162,13 @@ pub fn rank<Found: Ranked>(
       break
     }
 
-    prove entries_for(queue.items(), index) == 0
+    prove if are_bounds_true { entries_for(queue.items(), index) == 0 }
 
     // The rest of the queue ranks strictly behind this entry.
-    prove every entry in queue.items() {
-      key < entry.key or (key == entry.key and index < entry.index)
+    prove if are_bounds_true {
+      every entry in queue.items() {
+        key < entry.key or (key == entry.key and index < entry.index)
+      }
     } by {
       has_no_entry(queue.items(), index)
     }
@@ -179,7 +187,8 @@ pub fn rank<Found: Ranked>(
   }
 
   prove every index in 0..bounds.size {
-    neighbors.size < count
+    not are_bounds_true
+      or neighbors.size < count
       or is_listed(neighbors, index)
       or any entry in queue.items() { entry.index == index }
   }
