@@ -2,6 +2,7 @@
 
 import ./fraction { Fraction }
 import ./plans { Plan, ShapePlan }
+import ./shortlist { Shortlist }
 
 // A candidate, by its index in the collection, and the plan that moves the query onto it.
 pub data Neighbor<Bin> { index: Size, plan: Plan<Bin> }
@@ -49,14 +50,14 @@ pub ShapeNeighbor<Bin: Owned + Copy> is Ranked {
   }
 }
 
-// A candidate's key is its lower bound until it has been planned, and then its distance.
-type Entry<Found: Ranked> { key: Found.Distance, index: Size, planned: Found? = none }
+// A candidate that hasn't been planned.
+type Entry<Found: Ranked> { bound: Found.Distance, index: Size }
 
 // Returns the first `count` candidates within the limit, by distance and then by index, and the
 // number that it never planned. Each candidate has a bound, and `neighbor_at` plans one of them.
 //
-// It always works on the entry with the least key. If that's a distance, then every other candidate
-// is at least as far, solved or not, so it's the next neighbor.
+// It plans them in the order of their bounds, and only keeps the best `count` so far, since a plan
+// can be far larger than its candidate. Once a bound is behind all of those, so is every later one.
 pub fn rank<Found: Ranked>(
   bounds: [Found.Distance],
   count: Size,
@@ -88,116 +89,57 @@ pub fn rank<Found: Ranked>(
     }
   }
 
-  entries = List.filled_by(bounds.size, index => Entry<Found> { key: bounds[index], index })
-  var queue = Heap.of(entries, comes_first)
-  var neighbors = List<Found>(), skipped = bounds.size
-  while neighbors.size < count {
-    invariant is_heap(queue.items(), comes_first)
-    invariant neighbors.size <= count and neighbors.size + queue.size == bounds.size
-
-    // Each candidate is in the queue or among the neighbors, just once.
-    invariant every index in 0..bounds.size {
-      if are_bounds_true {
-        entries_for(queue.items(), index) + neighbors.count(each => each.candidate() == index) == 1
-      }
-    }
-
-    // The neighbors are in order, and ahead of everything in the queue.
-    invariant if are_bounds_true { is_in_order(neighbors) }
+  entries = List.filled_by(bounds.size, index => Entry<Found> { bound: bounds[index], index })
+  var queue = Heap.of(entries, comes_first), best = Shortlist<Found>.new(count)
+  while queue.peek() is some(next) {
+    invariant is_heap(queue.items(), comes_first) and best.capacity == count
+    invariant if limit is none { best.items().size == min(count, bounds.size - queue.size) }
+    invariant queue.items().all_distinct(entry => entry.index)
     invariant every entry in queue.items() {
-      entry.index < bounds.size
-        and if are_bounds_true { all_precede(neighbors, entry.key, entry.index) }
+      entry.index < bounds.size and entry.bound == bounds[entry.index]
     }
 
-    invariant every entry in queue.items() {
-      if entry.planned is some(known) {
-        entry.key == known.distance()
-          and (not are_bounds_true or entry.index == known.candidate())
-          and if neighbor_at(entry.index) returns found { identical(known, found) }
-      } else {
-        entry.key == bounds[entry.index]
-      }
-    }
+    invariant every neighbor in best.items() { is_within(neighbor.distance(), limit) }
 
-    // A plan stays with the candidate that it was made for.
-    invariant every neighbor in neighbors {
+    // A plan stays with the candidate that it was made for, which is only planned once.
+    invariant if are_bounds_true { best.items().all_distinct(neighbor => neighbor.candidate()) }
+    invariant every neighbor in best.items() {
       if are_bounds_true {
         neighbor.candidate() < bounds.size
+          and not is_waiting(queue.items(), neighbor.candidate())
           and if neighbor_at(neighbor.candidate()) returns found { identical(neighbor, found) }
       }
     }
 
-    spec before = queue.items()
-    prove every other in 0..bounds.size {
-      not are_bounds_true
-        or is_listed(neighbors, other)
-        or any entry in before { entry.index == other }
+    // A plan that was dropped is beyond the limit, or behind a full count of others.
+    invariant every index in 0..bounds.size {
+      if are_bounds_true
+          and not is_waiting(queue.items(), index)
+          and not is_listed(best.items(), index)
+          and neighbor_at(index) returns found
+          and is_within(found.distance(), limit) {
+        best.excludes(found.distance(), index)
+      }
     }
 
-    first = queue.pop(comes_first) else break
-    proof one_entry_more(before, queue.items(), first)
-    Entry { key, index, planned } = take first
-    prove every entry in queue.items() { entry.index < bounds.size and entry.key >= key }
-    if limit is some(farthest) and key > farthest {
-      prove every other in 0..bounds.size {
-        not are_bounds_true
-          or is_listed(neighbors, other)
-          or any entry in before { entry.index == other and entry.key >= key }
-      }
+    Entry { bound, index } = next
+    spec waiting = queue.items()
+    proof heap_root_is_minimum(waiting, comes_first)
+    if limit is some(farthest) and bound > farthest { break }
+    if not best.has_room_for(bound, index) { break }
 
-      prove every entry in before {
-        if are_bounds_true and neighbor_at(entry.index) returns found {
-          entry.key <= found.distance()
-        }
-      }
-
-      prove every other in 0..bounds.size {
-        if are_bounds_true
-            and not is_listed(neighbors, other)
-            and neighbor_at(other) returns found {
-          not is_within(found.distance(), limit)
-        }
-      }
-
-      break
-    }
-
-    prove if are_bounds_true { entries_for(queue.items(), index) == 0 }
-
-    // The rest of the queue ranks strictly behind this entry.
-    prove if are_bounds_true {
-      every entry in queue.items() {
-        key < entry.key or (key == entry.key and index < entry.index)
-      }
-    } by {
-      has_no_entry(queue.items(), index)
-    }
-
-    if planned is some(known) {
-      neighbors.push(known)
-    } else {
-      found = neighbor_at(index)
-      solved = Entry<Found> { key: found.distance(), index, planned: found }
-      spec rest = queue.items()
-      spec added = solved
-      queue.push(solved, comes_first)
-      proof one_entry_more(queue.items(), rest, added)
-      skipped -= 1
-    }
+    queue.pop(comes_first)
+    proof one_entry_less(waiting, queue.items())
+    found = neighbor_at(index)
+    if limit is some(farthest) and found.distance() > farthest { continue }
+    best.offer(found)
   }
 
-  prove every index in 0..bounds.size {
-    not are_bounds_true
-      or neighbors.size < count
-      or is_listed(neighbors, index)
-      or any entry in queue.items() { entry.index == index }
-  }
-
-  (neighbors, skipped)
+  (best.into_sorted(), queue.size)
 }
 
 fn comes_first<Found: Ranked>(a: Entry<Found>, b: Entry<Found>) -> Bool {
-  a.key < b.key or (a.key == b.key and a.index < b.index)
+  a.bound < b.bound or (a.bound == b.bound and a.index < b.index)
 }
 
 // Each of the neighbors is nearer than this candidate, or is as near and has a lower index.
@@ -226,23 +168,15 @@ pub spec fn is_within<Distance: Ordered + Plain>(distance: Distance, limit: Dist
   if limit is some(farthest) { distance <= farthest } else { true }
 }
 
-spec fn entries_for<Found: Ranked>(entries: [Entry<Found>], index: Int) -> Int {
-  entries.count(entry => entry.index == index)
+spec fn is_waiting<Found: Ranked>(entries: [Entry<Found>], index: Int) -> Bool {
+  any entry in entries { entry.index == index }
 }
 
-proof fn one_entry_more<Found: Ranked>(
-  longer: [Entry<Found>],
-  shorter: [Entry<Found>],
-  added: Entry<Found>,
-) {
-  require is_permutation(longer, shorter + [added])
+proof fn one_entry_less<Found: Ranked>(before: [Entry<Found>], after: [Entry<Found>]) {
+  require before.size > 0, is_permutation(after + [before[0]], before)
+  require before.all_distinct(entry => entry.index)
+  claim after.all_distinct(entry => entry.index)
   claim every index: Int {
-    entries_for(longer, index)
-      == entries_for(shorter, index) + if added.index == index { 1 } else { 0 }
+    is_waiting(after, index) == (is_waiting(before, index) and index != before[0].index)
   }
-}
-
-proof fn has_no_entry<Found: Ranked>(entries: [Entry<Found>], index: Int) {
-  require entries_for(entries, index) == 0
-  claim every entry in entries { entry.index != index }
 }
