@@ -6,6 +6,9 @@ import random
 // The limit for up to a million pairs of bins. The slowest such plan here takes under half of it.
 const most_sorts = 40
 
+// The limit for 2,000 bins a side, which is about 5 s where README.md's times were taken.
+const most_sorts_for_2000 = 250
+
 // Machines differ, so the unit of time is a sort of a million numbers, which is timed afresh.
 fn sorts_to_run<E>(job: fn() fails E) -> F64 fails E {
   var rng = random.new(1)
@@ -92,6 +95,76 @@ fn is_shape_search_quick() -> Bool {
   })
 }
 
+fn beyond(from: Int, to: Int, tolerance: Int) -> Int {
+  if (from - to).abs() <= tolerance { 0 } else { 1 }
+}
+
+fn within(from: Int, to: Int, reach: Int) -> Int {
+  gap = (from - to).abs()
+  if gap <= reach { gap } else { 1_000_000 }
+}
+
+fn relative_gap(from: Int, to: Int) -> Int { 1_000_000 * (from - to).abs() / (from + to + 1) }
+
+// One unit in each of `size` bins.
+fn ones(size: Size, start: Int, step: Int = 1) -> Histogram<Int> {
+  Histogram.of(List.filled_by(size, at => (start + at * step, 1)))
+}
+
+// The answer is the distance and the mass that stays in place.
+fn is_quick_and_right(
+  name: Str,
+  pair: [Histogram<Int>],
+  ground: Ground<Int>,
+  answer: (i128, Int),
+  amount: Amount = :all,
+) -> Bool {
+  is_done_within(name, most_sorts_for_2000, () => {
+    found = plan(pair[0], pair[1], ground, amount)
+    in_place = found.moves.filter(move => move.work == 0).sum(move => Int(move.mass))
+    if (found.distance, in_place) != answer {
+      panic("{name}: expected {answer}, but got {(found.distance, in_place)}")
+    }
+  })
+}
+
+// The cheap moves form one long chain, and a saving has to be passed along it.
+fn are_chains_quick() -> Bool {
+  (shifted, interleaved) = ([ones(2000, 0), ones(2000, 100)], [ones(2000, 0, 2), ones(2000, 1, 2)])
+  verdicts = [
+    is_quick_and_right(
+      "tolerance 1",
+      [ones(2000, 0), ones(2000, 5)],
+      :custom(beyond(_, _, 1)),
+      (4, 1996),
+    ),
+    is_quick_and_right("tolerance 10", shifted, :custom(beyond(_, _, 10)), (90, 1910)),
+    is_quick_and_right("reach 2", shifted, :custom(within(_, _, 2)), (98_003_804, 0)),
+    is_quick_and_right("even to odd", interleaved, :custom(within(_, _, 2)), (2000, 0)),
+    is_quick_and_right(
+      "relative gap",
+      interleaved,
+      :custom(relative_gap),
+      (172_789, 0),
+      :exactly(1000),
+    ),
+    is_quick_and_right(
+      "tolerance 1, 3,000 bins",
+      [ones(3000, 0), ones(3000, 5)],
+      :custom(beyond(_, _, 1)),
+      (4, 2996),
+    ),
+    is_quick_and_right(
+      "reach 2, 3,000 bins",
+      [ones(3000, 0), ones(3000, 100)],
+      :custom(within(_, _, 2)),
+      (98_005_804, 0),
+    ),
+  ]
+
+  not verdicts.has(false)
+}
+
 // Bins that are scattered at random are the easy case. So these problems have smooth or lopsided
 // masses, bins that are listed in order, and costs that are smooth or full of ties.
 type Shape = level | noise | ramp | long_tail | spike | wide_bell | narrow_bell
@@ -160,6 +233,7 @@ fn main() -> u8 {
     is_small_amount_quick(),
     is_long_shift_quick(),
     is_shape_search_quick(),
+    are_chains_quick(),
   ]
   var rng = random.new(1)
   for (sources, targets, count) in [(1000, 1000, 60), (30_000, 10, 15), (10, 30_000, 15)] {
