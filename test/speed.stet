@@ -226,6 +226,36 @@ fn is_drawn_problem_quick(edit rng: random.Rng, sources: Size, targets: Size) ->
   is_quick(name, from, to, ground, :exactly(total / 100 * percent))
 }
 
+// Moves are only cheap up to some length. That's hardest when one histogram is the other shifted,
+// above all by just that length, since there's then almost no choice of cheap moves.
+fn is_drawn_step_quick(edit rng: random.Rng) -> Bool {
+  (from_name, from) = drawn_histogram(edit rng, 2000, 2000)
+  (to_name, unshifted) = if rng.below(4) == 0 {
+    drawn_histogram(edit rng, 2000, 2000)
+  } else {
+    ("itself", copy from)
+  }
+
+  longest = 1 + rng.below(drawn(edit rng, [3, 30, 1000]))
+  shift = drawn(edit rng, [0, longest, longest + 1, rng.below(1000)]) * drawn(edit rng, [1, -1])
+  to = Histogram<Int>.of(
+    List.filled_by(
+      unshifted.bins.size,
+      at => (unshifted.bins[at] + shift, Int(unshifted.masses[at])),
+    )
+  )
+
+  (kind, ground): (Str, Ground<Int>) = if rng.below(2) == 0 {
+    ("tolerance", :custom(beyond(_, _, longest)))
+  } else {
+    ("reach", :custom(within(_, _, longest)))
+  }
+
+  percent = drawn(edit rng, [95, 100, 100, 100])
+  name = "{percent}% of {from_name} onto {to_name}, shifted by {shift}, {kind} {longest}"
+  is_quick(name, from, to, ground, :exactly(total / 100 * percent), limit: most_sorts_for_2000)
+}
+
 fn main() -> u8 {
   var verdicts: List<Bool> = [
     are_bell_curves_quick(),
@@ -241,6 +271,8 @@ fn main() -> u8 {
       verdicts.push(is_drawn_problem_quick(edit rng, sources, targets))
     }
   }
+
+  for _ in 0..40 { verdicts.push(is_drawn_step_quick(edit rng)) }
 
   if verdicts.has(false) { 1 } else { 0 }
 }
