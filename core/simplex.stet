@@ -1,5 +1,7 @@
 // The network simplex method, which solves a transport problem with any costs.
 
+part chase
+
 import random
 import ./heights { Heights }
 import ./histogram { Mass }
@@ -25,6 +27,10 @@ type Scan {
 
 // Shorter blocks give poorer pivots, and longer ones take more time to find each.
 const block_size = 64
+
+// The first passes by blocks make many pivots. A problem that needs more than this many may need
+// hundreds that make just a few each, so a Chase takes over.
+const most_passes = 10
 
 // The method finds the plan with the lowest score. A cycle of moves only passes each target once,
 // so with a weight far above their number, no gain in what stays can make up for more work.
@@ -73,8 +79,15 @@ fn optimize(problem: Problem) -> (List<IndexMove>, Heights) {
   supply = with_extra(problem.supply, problem.demand.sum() - problem.required)
   demand = with_extra(problem.demand, problem.supply.sum() - problem.required)
   var tree = Tree.new(supply, demand)
-  var scan = Scan.new(problem, supply, demand)
-  while scan.improve(problem, edit tree) {}
+  var scan = Scan.new(problem, supply, demand), passes = 0
+  while scan.improve(problem, edit tree) {
+    passes += 1
+    if passes == most_passes {
+      var chase = Chase.new(supply.size, demand.size)
+      while chase.improve(problem, edit tree) {}
+      break
+    }
+  }
 
   var moves = List<IndexMove>()
   for node in 0..supply.size + demand.size {

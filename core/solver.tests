@@ -100,3 +100,25 @@ test "rows that end at or near the end of a block agree with a minimum cost flow
     expect solve(problem).distance == cost_of_cheapest_flow(problem)
   }
 }
+
+// Moves are only cheap up to a short length, so these take many passes, and end in a chase.
+test "long chains of cheap moves agree with a minimum cost flow" (seed: u64) {
+  set_time_limit(120s)
+  var rng = random.new(seed)
+  (size, reach, shift) = (50 + rng.below(30), 1 + rng.below(3), rng.below(6))
+  supply = List.filled_by(size, _ => Mass(1 + rng.below(1 << rng.below(3))))
+  demand = supply.last_items(size - rng.below(2)).list()
+  rows = List.filled_by(size, from => List.filled_by(demand.size, to => {
+    gap = (to + shift - from).abs()
+    u64(if gap <= reach { gap } else { 1000 })
+  }))
+
+  problem = Problem {
+    supply,
+    demand,
+    required: demand.sum() - rng.below(2),
+    costs: :by_table(rows),
+  }
+
+  expect solve(problem).distance == cost_of_cheapest_flow(problem)
+}

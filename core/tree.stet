@@ -23,7 +23,12 @@ type Node {
 }
 
 // Along each edge, the mass drops in height by exactly that edge's cost.
-pub type Tree { source_count: Size, nodes: List<Node>, heights: List<i128> }
+pub type Tree {
+  source_count: Size,
+  nodes: List<Node>,
+  heights: List<i128>,
+  last_asleep: List<Size?>,  // For each node, the last source that fell asleep under it.
+}
 
 // Starts with all of the mass going through the root.
 pub fn Tree.new(supply: [Mass], demand: [Mass]) -> Tree {
@@ -32,7 +37,13 @@ pub fn Tree.new(supply: [Mass], demand: [Mass]) -> Tree {
     + demand.map(mass => Node.new(root, Edge { flow: mass, cost: root_cost }))
     + [Node.new(root, Edge { flow: 0, cost: 0 })]
 
-  var tree = Tree { source_count: supply.size, nodes, heights: List.filled(root + 1, i128(0)) }
+  var tree = Tree {
+    source_count: supply.size,
+    nodes,
+    heights: List.filled(root + 1, i128(0)),
+    last_asleep: List.filled(root + 1, none),
+  }
+
   for target in supply.size..root {
     tree.attach(target, root)
     tree.refresh(target)
@@ -55,6 +66,30 @@ pub fn Tree.parent_target(self, source: Size) -> Size? {
 
 pub fn Tree.target_heights(self) -> [i128] { @heights[@source_count..@heights.size - 1] }
 
+// The mass on the edge from a node to its parent.
+pub fn Tree.flow_above(self, node: Size) -> Int { @nodes[node].edge.flow }
+
+// Visits a node, its parent, and those of the other kind among the first `count` in its subtree.
+// The root is left out.
+pub fn Tree.visit_around(self, center: Size, count: Size, visit: fn(Size)) {
+  root = @nodes.size - 1
+  if center == root { return }
+  @visit_with_sleeper(center, visit)
+  if @nodes[center].parent != root { @visit_with_sleeper(@nodes[center].parent, visit) }
+
+  var node = center
+  for _ in 1..count {
+    node = @next_below(center, node) else return
+    if @is_source(node) != @is_source(center) { @visit_with_sleeper(node, visit) }
+  }
+}
+
+// A walk of the tree never meets a source that's asleep, though one is often the end of a chain.
+fn Tree.visit_with_sleeper(self, node: Size, visit: fn(Size)) {
+  visit(node)
+  if @last_asleep[node] is some(source) and @nodes[source].parent == node { visit(source) }
+}
+
 // Returns the source and the target that a node's edge joins, and its mass, unless it carries none.
 pub fn Tree.shipment(self, node: Size) -> (Size, Size, Mass)? {
   mass = try Mass.of(@nodes[node].edge.flow)
@@ -63,8 +98,8 @@ pub fn Tree.shipment(self, node: Size) -> (Size, Size, Mass)? {
 }
 
 // Adds the edge from `source` to `target`. That closes a cycle, so this sends as much as it can
-// around it, and removes an edge that has been emptied.
-pub fn Tree.pivot(edit self, source: Size, target: Size, cost: i128) {
+// around it, and removes an edge that has been emptied. Returns that edge's two ends.
+pub fn Tree.pivot(edit self, source: Size, target: Size, cost: i128) -> ignorable (Size, Size) {
   @wake(source)
   apex = @common_ancestor(source, target)
   (source_side_node, source_side_flow) = @bottleneck(source, apex)
@@ -78,10 +113,13 @@ pub fn Tree.pivot(edit self, source: Size, target: Size, cost: i128) {
     cut_source = @nodes[node].parent
     @rehang(target, node, source, edge)
     @let_sleep(cut_source)
+    (cut_source, node)
   } else {
     cut_source = source_side_node else panic("every cycle has an edge that loses mass")
+    cut_parent = @nodes[cut_source].parent
     @rehang(source, cut_source, target, edge)
     @let_sleep(cut_source)
+    (cut_source, cut_parent)
   }
 }
 
@@ -93,7 +131,10 @@ fn Tree.wake(edit self, source: Size) {
 }
 
 fn Tree.let_sleep(edit self, node: Size) {
-  if @is_source(node) and @nodes[node].first_child is none { @detach(node) }
+  if @is_source(node) and @nodes[node].first_child is none {
+    @detach(node)
+    @last_asleep[@nodes[node].parent] = node
+  }
 }
 
 fn Tree.is_source(self, node: Size) -> Bool { node < @source_count }

@@ -29,3 +29,15 @@ test "no pivot loses mass, or empties the edge above a target" (
     }
   }
 }
+
+test "the nodes around the end of a chain include a source that's asleep" {
+  // The second source carries mass to both targets, and the first is asleep under the first.
+  var tree = Tree.new([1, 3], [2, 1])
+  tree.pivot(0, 2, 0)
+  tree.pivot(1, 2, 0)
+  expect tree.pivot(1, 3, 0) == (4, 3)
+
+  var visited = Set<Size>()
+  tree.visit_around(1, 8, node => visited.add(node))
+  expect visited == Set.of([0, 1, 2, 3])
+}
