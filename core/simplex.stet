@@ -1,6 +1,6 @@
 // The network simplex method, which solves a transport problem with any costs.
 
-part chase
+part chase, start
 
 import random
 import ./heights { Heights }
@@ -28,9 +28,9 @@ type Scan {
 // Shorter blocks give poorer pivots, and longer ones take more time to find each.
 const block_size = 64
 
-// The first passes by blocks make many pivots. A problem that needs more than this many may need
-// hundreds that make just a few each, so a Chase takes over.
-const most_passes = 10
+// Most problems are solved in this many passes. One that isn't may need hundreds more, so a Chase
+// takes over once they make fewer pivots than there are rows.
+const passes_before_chase = 10
 
 // The method finds the plan with the lowest score. A cycle of moves only passes each target once,
 // so with a weight far above their number, no gain in what stays can make up for more work.
@@ -79,10 +79,16 @@ fn optimize(problem: Problem) -> (List<IndexMove>, Heights) {
   supply = with_extra(problem.supply, problem.demand.sum() - problem.required)
   demand = with_extra(problem.demand, problem.supply.sum() - problem.required)
   var tree = Tree.new(supply, demand)
+  if penalty_of(problem) is some(penalty) {
+    start_below(penalty, problem, supply, demand, edit tree)
+  }
+
   var scan = Scan.new(problem, supply, demand), passes = 0
-  while scan.improve(problem, edit tree) {
+  loop {
+    pivots = scan.improve(problem, edit tree)
+    if pivots == 0 { break }
     passes += 1
-    if passes == most_passes {
+    if passes >= passes_before_chase and pivots < supply.size {
       var chase = Chase.new(supply.size, demand.size)
       while chase.improve(problem, edit tree) {}
       break
@@ -149,14 +155,14 @@ fn cheapest_target(problem: Problem, from: Size) -> Size {
 }
 
 // Goes through the whole table, and makes the best pivot of each block that has one. That takes
-// more pivots than finding the best of all would, but far less time. Returns whether it made any.
-fn Scan.improve(edit self, problem: Problem, edit tree: Tree) -> Bool {
+// more pivots than finding the best of all would, but far less time. Returns how many it made.
+fn Scan.improve(edit self, problem: Problem, edit tree: Tree) -> Int {
   // In any fixed order, pass after pass can make the same few pivots and move almost nothing.
   @rng.shuffle(edit @turns)
 
   // Each round takes every turn one block further along its row.
   (rows, rounds) = (@favorites.size, @columns.ceil_div(block_size))
-  var has_pivoted = false
+  var pivots = 0
   for round in 0..rounds {
     for turn, from in @turns {
       start = (turn + round) % rounds * block_size
@@ -164,12 +170,12 @@ fn Scan.improve(edit self, problem: Problem, edit tree: Tree) -> Bool {
       @favorites[from] = to
       if height < tree.source_height(from) {
         tree.pivot(from, rows + to, score_with_extras(problem, from, to))
-        has_pivoted = true
+        pivots += 1
       }
     }
   }
 
-  has_pivoted
+  pivots
 }
 
 // Two more columns are tried with each block. The row's favorite came nearest to saving something,

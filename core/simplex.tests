@@ -1,0 +1,26 @@
+fn with_costs(rows: [List<u64>], masses: [Mass]) -> Problem {
+  Problem { supply: masses, demand: masses, required: masses.sum(), costs: :by_table(rows) }
+}
+
+test "a step up in the costs is a penalty, and a slope or a cap isn't" {
+  expect penalty_of(with_costs([[0, 1], [1, 0]], [1, 1])) == 1
+  expect penalty_of(with_costs([[2, 1000], [999, 3]], [1, 1])) == 750
+  expect penalty_of(with_costs([[0, 1, 2], [1, 0, 1], [2, 1, 0]], [1, 1, 1])) is none
+  expect penalty_of(with_costs([[0, 1, 9], [1, 0, 1], [2, 1, 0]], [1, 1, 1])) is none
+  expect penalty_of(with_costs([], [])) is none
+}
+
+// Each source can only reach the targets that rank no higher, so just one plan avoids the penalty.
+test "the start finds the only way around a penalty, however the bins are listed" (seed: u64) {
+  var rng = random.new(seed)
+  masses = List.filled_by(1 + rng.below(20), _ => Mass(1 + rng.below(1000)))
+  var ranks = List.filled_by(masses.size, at => at)
+  rng.shuffle(edit ranks)
+  rows = ranks.map(from => ranks.map(to => u64(if to <= from { rng.below(9) } else { 100 })))
+  var tree = Tree.new(masses, masses)
+  start_below(100, with_costs(rows, masses), masses, masses, edit tree)
+
+  shipments = List.filled_by(2 * masses.size, node => tree.shipment(node)).filter_map(each => each)
+  expect shipments.sorted()
+    == List.filled_by(masses.size, at => (Size(at), Size(masses.size + at), masses[at]))
+}

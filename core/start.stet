@@ -1,0 +1,62 @@
+// A first plan, for a table in which many moves pay a penalty.
+//
+// The work is then mostly in fitting the mass into the other moves. From a poor start, pivots can
+// take hundreds of thousands of small steps to do that. Serving the bins with the fewest choices
+// first does it at once. It's only a start, so the distance doesn't depend on it.
+
+part of simplex
+
+// Returns the cost from which moves count as penalized, if the costs have a step in them: an eighth
+// or more are near the highest, and all of the others are under half of it.
+fn penalty_of(problem: Problem) -> u64? {
+  :by_table(rows) = problem.costs else return none
+  highest = try rows.filter_map(row => row.max()).max()
+  (half, penalty) = (highest - highest / 2, highest - highest / 4)
+  if rows.any(row => row.any(cost => half <= cost < penalty)) { return none }
+
+  penalized = rows.sum(row => row.count(cost => cost >= penalty))
+  if 8 * penalized >= rows.size * problem.demand.size { penalty } else { none }
+}
+
+// Fills a new tree's targets, as far as it can by moves that cost less than the penalty. A bin's
+// *choices* are its moves of that kind to the bins that aren't finished yet.
+fn start_below(penalty: u64, problem: Problem, supply: [Mass], demand: [Mass], edit tree: Tree) {
+  var source_choices = List.filled(supply.size, 0), target_choices = List.filled(demand.size, 0)
+  for from in 0..supply.size {
+    for to in 0..demand.size {
+      if cost_with_extras(problem, from, to) < penalty {
+        source_choices[from] += 1
+        target_choices[to] += 1
+      }
+    }
+  }
+
+  var left = supply.map(mass => Int(mass))
+  var waiting: List<Size> = List.filled_by(demand.size, to => to)
+  while waiting.find_min_by(to => target_choices[to]) is some(at) {
+    to = waiting.swap_remove(at)
+    var sources = List<Size>()
+    for from, mass in left {
+      if mass > 0 and cost_with_extras(problem, from, to) < penalty {
+        sources.push(from)
+        source_choices[from] -= 1
+      }
+    }
+
+    sources.sort_by_int(from => source_choices[from])
+    var room = Int(demand[to])
+    for from in sources {
+      // Both bins still hang from the root, so the pivot moves just this much.
+      mass = min(room, left[from])
+      tree.pivot(from, supply.size + to, score_with_extras(problem, from, to))
+      (room, left[from]) = (room - mass, left[from] - mass)
+      if left[from] == 0 {
+        for other in waiting {
+          if cost_with_extras(problem, from, other) < penalty { target_choices[other] -= 1 }
+        }
+      }
+
+      if room == 0 { break }
+    }
+  }
+}
