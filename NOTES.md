@@ -1,8 +1,5 @@
 # Notes
 
-## Open question
-- Should a plan ever cost more so that more stays in place? With a custom cost, leaving all that the histograms allow can clash with rule 4. By squared distance, [1, 1, 0] to [0, 1, 1] costs 2 if both units shift, and 4 if one stays. Rule 4 wins there, so both shift.
-
 ## Rules that must always hold
 1. A plan moves exactly the required mass.
 2. A plan never takes more from a bin than it holds, or brings a bin more than the target has there.
@@ -16,6 +13,9 @@
 10. A plan by shape moves exactly the share, takes from or brings to no bin more than its part of the whole, is the cheapest, and costs exactly its distance.
 11. A search by shape returns just what planning every candidate, dropping those beyond the limit, sorting exactly and keeping the count would.
 12. On a line or a circle, no place both sends mass to another place and receives mass from another place.
+13. A program that adds the package can be released, whichever of its calls it uses.
+14. A search's memory doesn't grow by a plan for each candidate that it looks at.
+15. No plan gets dearer, or leaves less in place, to save time.
 
 ## Other rules
 - A histogram's masses can't be negative, and their total has to fit in an Int. If both are wrong, or several masses are, the first negative one is reported.

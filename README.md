@@ -1,7 +1,7 @@
 # earthmover
 A Stet package that compares histograms by the earth mover's distance: the least work that reshapes one into another. Unlike a bin-by-bin comparison, it treats a small shift as a small change. It also finds a query's nearest neighbors in a collection, each with its plan of moves.
 
-Add it to a program with `stet add PATH/TO/THIS/FOLDER local/earthmover`.
+Add it to a program with `stet add PATH/TO/THIS/FOLDER local/earthmover`. The program can then be released with no extra step. Its first release waits for some of the package's proofs, and takes about 15 s on four cores, or about 45 s if its own claims rely on a search's.
 
 ```stet
 import local/earthmover { Histogram, from_counts, line, nearest, plan }
@@ -111,21 +111,26 @@ A plan or a bound is refused with the first `ShapeError` that applies. A search 
 **You're always safe from refusal 4** if the product of the two totals and the share's denominator fits in an Int. That covers any two totals up to 3,037,000,499 with a share of 1, and up to 303,700,049 with a whole percentage. Larger totals work if they have enough factors in common with their masses or with each other.
 
 ## Speed
-Empty bins cost nothing. Moving everything on a line or a circle, as a share of 1 does, takes about as long as sorting the bins. Anything else, including a partial match on a line or a circle, uses the network simplex method. Its time grows faster than the number of pairs of bins, and a custom cost keeps 8 to 16 bytes for each pair. A partial match on a line takes about 10 s for 5,000 bins a side, and minutes for 20,000. Scaling takes time in proportion to the listings, and well under a second for a million, whether or not they repeat.
+Empty bins cost nothing. Moving everything on a line or a circle, as a share of 1 does, takes about as long as sorting the bins. Anything else, including a partial match on a line or a circle, uses the network simplex method. Its time depends on the cost, and grows faster than the number of pairs of bins. A custom cost keeps 8 to 16 bytes for each pair. A partial match on a line takes about 10 s for 5,000 bins a side, and minutes for 20,000. Scaling takes time in proportion to the listings, and well under a second for a million, whether or not they repeat.
 
 In a comparison, each listing of a repeated bin takes as much time and memory as a bin of its own. With a custom cost, 15,000 observations a side take 20 s and 1.7 GB. So tally raw observations first, which `histogram.scaled_and_rounded(histogram.total)` does without changing any bin's mass.
 
-These rough times are on one core. They're from bench/main.stet, apart from the smooth curves, which are like those in test/speed.stet.
+A search needs room for its input, the neighbors that were asked for, a few more plans, and a small fixed amount for each candidate.
+
+These rough times are on one core. They're from bench/main.stet, apart from the smooth curves, tolerances and reaches, which are like those in test/speed.stet.
 
 | Job | Time |
 |-|-|
 | A plan for 1,000,000 bins a side, on a line or a circle | 1 s |
 | A plan for 2,000 bins a side, with a custom cost or a partial match | 1 s, or up to 5 s for smooth curves |
 | The same for 20,000 bins against 10 | 0.1 s |
+| A plan for 2,000 bins a side, where a move is free within a tolerance, or pays a large penalty beyond a reach | Under 1 s, or up to 3 s for some masses and shifts |
 | The 10 nearest of 10,000 histograms of 256 bins, on a line | 70 ms, with 97% skipped |
 | The same by shape, for noisy histograms with differing totals | 0.3 s, with 54% skipped, or 0.5 s if none are |
 | The 10 nearest of 2,000 pictures of 8 by 8, by city-block cost | 50 ms, with 99% skipped |
 | The same, by squared distance | 280 ms, with 44% skipped |
+
+Not every cost is that quick. One kind that's known to be slower is a reach whose penalty is small, at twice the longest allowed move or less. With a narrow peak that's shifted by just the reach, that takes about 10 s for 2,000 bins a side.
 
 The bounds see a shift best. When everything moves on a line they do little more than compare the means, so a search of histograms with the same mean may skip none. With a squared cost, the bound for two histograms that share their bins can be 0. With a custom cost or a partial match, a bound still looks at every pair of bins.
 
@@ -165,7 +170,9 @@ The proofs cover the calls that return, so they don't rule out a panic or a call
 
 **Only tested:**
 - The solvers finish and pass that check. Distances are compared with an exhaustive search and with a minimum cost flow, and the mass in place with an exhaustive search and with the histograms' overlap.
-- The simplex method is quick on problems of many shapes. The test allows several times as long as they take, and no limit is proved. It leaves out one kind that's known to be slow: a cost of 0 within a tolerance and 1 beyond it can take 40 s or more for 2,000 bins a side.
+- The simplex method is quick on problems of many shapes. The test allows several times as long as they take, and no limit is proved. It has tolerances and reaches, and leaves out the small penalties that are known to be slow.
+- A search keeps only a few plans besides its neighbors', whatever the order of the candidates.
+- A separate program that uses the examples above, or every plan, bound and search, can be released.
 - No arithmetic overflows, even at the largest masses, common totals, positions and custom costs.
 - The bounds are tight enough to skip anything. A bound of 0 would meet the proofs.
 - Multiplying all of a histogram's masses by the same positive number never changes a search by shape, or which negative cost a refusal by shape names.
