@@ -1,3 +1,5 @@
+import ./solver { solve }
+
 fn with_costs(rows: [List<u64>], masses: [Mass]) -> Problem {
   Problem { supply: masses, demand: masses, required: masses.sum(), costs: :by_table(rows) }
 }
@@ -23,4 +25,25 @@ test "the start finds the only way around a penalty, however the bins are listed
   shipments = List.filled_by(2 * masses.size, node => tree.shipment(node)).filter_map(each => each)
   expect shipments.sorted()
     == List.filled_by(masses.size, at => (Size(at), Size(masses.size + at), masses[at]))
+}
+
+// Few small problems get as far as a chase, so here it does all of the work.
+test "a chase alone finds a plan that's as good as any" (seed: u64, unit: u32) {
+  var rng = random.new(seed)
+  masses = List.filled_by(1 + rng.below(20), _ => Mass(1 + rng.below(1 << rng.below(6))))
+  rows = masses.map(_ => masses.map(_ => (u64(unit) << 30) * u64(rng.below(4))))
+  problem = with_costs(rows, masses)
+  var tree = Tree.new(masses, masses), chase = Chase.new(masses.size, masses.size)
+  while chase.improve(problem, edit tree) {}
+
+  shipments = List.filled_by(2 * masses.size, node => tree.shipment(node)).filter_map(each => each)
+  moves =
+    shipments.map(((from, target, mass)) => IndexMove { from, to: target - masses.size, mass })
+  best = solve(problem)
+  expect problem.checked_work(moves) == best.distance
+  expect mass_in_place(moves, problem) == mass_in_place(best.moves, problem)
+}
+
+fn mass_in_place(moves: [IndexMove], problem: Problem) -> Int {
+  moves.filter(move => problem.cost(move.from, move.to) == 0).sum(move => Int(move.mass))
 }

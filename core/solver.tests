@@ -101,7 +101,8 @@ test "rows that end at or near the end of a block agree with a minimum cost flow
   }
 }
 
-// Moves are only cheap up to a short length, so these take many passes, and end in a chase.
+// Moves are only cheap up to a short length, so these start below a penalty, and may end in a
+// chase.
 test "long chains of cheap moves agree with a minimum cost flow" (seed: u64) {
   set_time_limit(120s)
   var rng = random.new(seed)
