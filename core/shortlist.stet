@@ -23,6 +23,7 @@ pub spec fn Shortlist.excludes(self, distance: Found.Distance, index: Int) -> Bo
 pub fn Shortlist.has_room_for(self, distance: Found.Distance, index: Size) -> Bool {
   claim result or is_listed(@items(), index) or @excludes(distance, index)
 
+  // A candidate that's behind the top of the heap is behind all of it.
   proof heap_root_is_minimum(@heap.items(), ranks_behind)
   @heap.size < @capacity or (@heap.peek() is some(last) and is_behind(last, distance, index))
 }
