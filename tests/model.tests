@@ -91,7 +91,7 @@ pub fn has_relay(moves: [Move<Int>], place_of: fn(Int) -> Int) -> Bool {
   carried.any(arrival => carried.any(departure => place_of(arrival.to) == place_of(departure.from)))
 }
 
-// Checks the first three rules in NOTES.md.
+// Checks that a plan is honest, as rule 1 in NOTES.md puts it. `least_work` finds the cheapest.
 pub fn is_honest(
   plan: Plan<Int>,
   from: [(Int, Int)],
