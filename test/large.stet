@@ -4,13 +4,12 @@ import earthmover {
   Fraction, Histogram, circle, line, lower_bound_by_shape, nearest, nearest_by_shape, plan,
   plan_by_shape,
 }
+import /tests/costs { squared_gap }
 
 // The same mass in each of `size` bins in a row.
 fn block(start: Int, size: Size, mass: Int = 1) -> Histogram<Int> {
   Histogram.of(List.filled_by(size, at => (start + at, mass)))
 }
-
-fn squared_gap(from: Int, to: Int) -> Int { (from - to) * (from - to) }
 
 fn check_fraction(name: Str, found: Fraction, expected: Str) {
   if "{found}" != expected {

@@ -2,6 +2,7 @@
 
 import earthmover { Amount, Ground, Histogram, circle, from_counts, line, nearest_by_shape, plan }
 import random
+import /tests/costs { squared_gap }
 
 // The limit for up to a million pairs of bins. The slowest such plan here takes under half of it.
 const most_sorts = 40
@@ -41,8 +42,6 @@ fn is_done_within<E>(name: Str, limit: Int, job: fn() fails E) -> Bool fails E {
 
   false
 }
-
-fn squared_gap(from: Int, to: Int) -> Int { (from - to) * (from - to) }
 
 fn bell(bin: Int, center: Int, width: Int) -> Int {
   x = F64(bin - center) / F64(width)

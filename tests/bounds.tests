@@ -1,10 +1,8 @@
 import earthmover {
   Circumference, Ground, Histogram, Mass, circle, from_counts, line, lower_bound, plan,
 }
-import ./model {
-  SmallBin, SmallMass, SmallPiles, erratic_cost, gap, is_honest, least_work, topped_up, total,
-  widened,
-}
+import ./costs { erratic_cost, gap }
+import ./model { SmallBin, SmallMass, SmallPiles, is_honest, least_work, topped_up, total, widened }
 
 // A bound of 0 is always true and never useful, so these tests say where a bound has to be tight.
 test "the bound sees a shift in either direction, even if every bin is shared" {

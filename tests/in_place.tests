@@ -3,9 +3,10 @@ import earthmover {
   plan_by_shape,
 }
 import random
+import ./costs { erratic_cost, gap, length, squared_gap, tenths }
 import ./model {
-  SmallPiles, erratic_cost, gap, has_relay, is_honest, mass_in_place, most_in_place, overlap,
-  scaled_to, total, widened,
+  SmallPiles, has_relay, is_honest, mass_in_place, most_in_place, overlap, scaled_to, total,
+  widened,
 }
 
 // Each move's source, target, mass and work.
@@ -13,9 +14,7 @@ fn rows<Bin: Owned + Copy>(moves: [Move<Bin>]) -> List<(Bin, Bin, Int, i128)> {
   moves.map(move => (move.from, move.to, Int(move.mass), move.work))
 }
 
-fn length(word: Text) -> Int { word.size }
 fn blocks_apart(a: (Int, Int), b: (Int, Int)) -> Int { gap(a.0, b.0) + gap(a.1, b.1) }
-fn squared_gap(from: Int, to: Int) -> Int { (from - to) * (from - to) }
 
 test "a shift along a line only carries one end to the other, in a plan or a search" {
   (from, to) = (from_counts([5, 5, 5, 0]), from_counts([0, 5, 5, 5]))

@@ -18,13 +18,6 @@ pub fn topped_up(piles: [(Int, Int)], other: [(Int, Int)], bin: Int) -> List<(In
   piles + [(bin, max(total(other) - total(piles), 0))]
 }
 
-// A cost with no pattern. It isn't symmetric, and staying put needn't be free.
-pub fn erratic_cost(from: Int, to: Int, salt: u8) -> Int {
-  (from * from * 7 + from * to * (Int(salt) + 3) + to * 13 + salt).floor_mod(11)
-}
-
-pub fn gap(from: Int, to: Int) -> Int { (from - to).abs() }
-
 // Tries every way to move `required` units, one unit at a time.
 pub fn least_work(
   from: [(Int, Int)],

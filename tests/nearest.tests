@@ -2,10 +2,10 @@ import earthmover {
   Amount, CandidateError, Ground, Histogram, Neighbor, circle, from_counts, line, lower_bound,
   nearest, plan,
 }
-import ./model { SmallBin, SmallMass, SmallPiles, erratic_cost, topped_up, widened }
+import ./costs { erratic_cost, signed_gap }
+import ./model { SmallBin, SmallMass, SmallPiles, topped_up, widened }
 
 fn spikes(bins: [Int]) -> List<Histogram<Int>> { bins.map(bin => Histogram.of([(bin, 2)])) }
-fn signed_gap(from: Int, to: Int) -> Int { to - from }
 
 test "neighbors come nearest first, ties go to the earlier one, and the rest are skipped" {
   ranking = nearest(from_counts([2]), spikes([50, 3, 1, -3, 90]), 2, line())

@@ -1,5 +1,6 @@
 import earthmover { Amount, Ground, Histogram, Move, circle, line, plan }
-import ./model { SmallBin, SmallPiles, erratic_cost, topped_up, widened }
+import ./costs { erratic_cost }
+import ./model { SmallBin, SmallPiles, topped_up, widened }
 
 test "moves follow the listings, and not the bins' own order" {
   (from, to) = (Histogram<Int>.of([(9, 2), (1, 2)]), Histogram<Int>.of([(8, 1), (2, 1), (5, 2)]))

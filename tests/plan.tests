@@ -1,10 +1,7 @@
 import earthmover { Amount, Ground, Histogram, Move, from_counts, lower_bound, nearest, plan }
-import ./model {
-  SmallBin, SmallPiles, erratic_cost, is_honest, least_work, topped_up, total, widened,
-}
+import ./costs { erratic_cost, signed_gap, squared_gap }
+import ./model { SmallBin, SmallPiles, is_honest, least_work, topped_up, total, widened }
 
-fn squared_gap(from: Int, to: Int) -> Int { (from - to) * (from - to) }
-fn signed_gap(from: Int, to: Int) -> Int { to - from }
 fn length_gap(from: Text, to: Text) -> Int { (from.size - to.size).abs() }
 
 test "a count's position is its bin" {

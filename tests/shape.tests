@@ -1,17 +1,13 @@
 import earthmover {
   Fraction, Ground, Histogram, Move, Plan, ShapeError, circle, from_counts, line, plan_by_shape,
 }
+import ./costs { erratic_cost, gap, gap_around, signed_gap, squared_gap, tenths }
 import ./model {
-  SmallBin, SmallPiles, common_total, enlarged, erratic_cost, gap, is_honest, least_work, scaled_to,
-  total, widened,
+  SmallBin, SmallPiles, common_total, enlarged, is_honest, least_work, scaled_to, total, widened,
 }
 
 const most = Int.max_value()
 const large = 4_294_967_296
-
-fn squared_gap(from: Int, to: Int) -> Int { (from - to) * (from - to) }
-fn signed_gap(from: Int, to: Int) -> Int { to - from }
-fn tenths(value: F64) -> Int { (value * 10.0).to_int() else panic("a bin is finite") }
 
 test "histograms of any sizes are planned at their smallest common total" {
   found = plan_by_shape(from_counts([1, 1]), from_counts([1, 1, 1]), :custom(squared_gap))
@@ -75,10 +71,6 @@ test "a refusal by shape names the first fault that applies" {
   expect plan_by_shape(from, empty, ground, Fraction(1, most)) fails :empty_target
   expect plan_by_shape(from, to, ground) fails :common_total_too_large
   expect plan_by_shape(from, from, ground, Fraction(each(0, 1), 1)) fails :negative_cost(-1)
-}
-
-fn gap_around(from: Int, to: Int, lap: Int) -> Int {
-  min((from - to).floor_mod(lap), (to - from).floor_mod(lap))
 }
 
 // The exhaustive search moves one unit at a time, so it needs a small common total.

@@ -1,12 +1,11 @@
 import earthmover {
   Fraction, Ground, Histogram, Mass, circle, from_counts, line, lower_bound_by_shape, plan_by_shape,
 }
-import ./model { SmallPiles, erratic_cost, widened }
+import ./costs { erratic_cost, signed_gap }
+import ./model { SmallPiles, widened }
 
 const most = Int.max_value()
 const large = 4_294_967_296
-
-fn signed_gap(from: Int, to: Int) -> Int { to - from }
 
 test "a bound by shape on a line is exact if all of the mass moves one way" {
   expect lower_bound_by_shape(from_counts([30, 10]), from_counts([0, 0, 5]), line())

@@ -2,12 +2,12 @@ import earthmover {
   Fraction, Ground, Histogram, ShapeCandidateError, ShapeNeighbor, circle, from_counts, line,
   lower_bound_by_shape, nearest_by_shape, plan_by_shape,
 }
-import ./model { SmallBin, SmallMass, SmallPiles, enlarged, erratic_cost, topped_up, widened }
+import ./costs { erratic_cost, signed_gap, tenths }
+import ./model { SmallBin, SmallMass, SmallPiles, enlarged, topped_up, widened }
 
 const most = Int.max_value()
 const large = 4_294_967_296
 
-fn signed_gap(from: Int, to: Int) -> Int { to - from }
 fn collection(counts: [List<Int>]) -> List<Histogram<Int>> { counts.map(each => from_counts(each)) }
 
 // The neighbors' indexes and distances, and the number skipped.
@@ -84,8 +84,6 @@ test "each candidate has its own common total with the query" {
   ranking = nearest_by_shape(from_counts([5]), candidates, 2, line())
   expect ranking.neighbors.map(each => each.plan.common_total) == [large, large + 1]
 }
-
-fn tenths(value: F64) -> Int { (value * 10.0).to_int() else panic("a bin is finite") }
 
 test "float bins are searched by shape, and an empty one is never asked about" {
   query = Histogram<F64>.of([(0.5, 1), (F64.infinity(), 0), (1.5, 2)])

@@ -1,12 +1,7 @@
 import earthmover { Histogram, Move, circle, from_counts, line, plan }
 import random
-import ./model { SmallBin, SmallPiles, gap, is_honest, least_work, topped_up, total, widened }
-
-fn gap_around(from: Int, to: Int, lap: Int) -> Int {
-  min((from - to).floor_mod(lap), (to - from).floor_mod(lap))
-}
-
-fn length(word: Text) -> Int { word.size }
+import ./costs { gap, gap_around, length }
+import ./model { SmallBin, SmallPiles, is_honest, least_work, topped_up, total, widened }
 
 // Spreads 200 units over bins between -`reach` and `reach`.
 fn scattered(edit rng: random.Rng, reach: Int) -> Histogram<Int> {
