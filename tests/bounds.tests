@@ -1,7 +1,8 @@
 import earthmover {
   Circumference, Ground, Histogram, Mass, circle, from_counts, line, lower_bound, plan,
 }
-import ./costs { erratic_cost, gap }
+import ./costs { gap }
+import ./helpers { grounds }
 import ./model { SmallBin, SmallMass, SmallPiles, is_honest, least_work, topped_up, total, widened }
 
 // A bound of 0 is always true and never useful, so these tests say where a bound has to be tight.
@@ -51,8 +52,7 @@ test "a bound is never negative or above the distance" (
 ) {
   from = Histogram.of(topped_up(widened(a), widened(b), spare))
   to = Histogram.of(topped_up(widened(b), widened(a), spare))
-  grounds: List<Ground<Int>> = [line(), circle(1 + salt % 12), :custom(erratic_cost(_, _, salt))]
-  for ground in grounds {
+  for ground in grounds(salt) {
     for required in 0..=from.total {
       expect 0
         <= lower_bound(from, to, ground, :exactly(required))

@@ -1,7 +1,6 @@
 import big { Integer }
 import earthmover { Denominator, Fraction }
-
-const most = Int.max_value()
+import ./helpers { most }
 
 fn terms(fraction: Fraction) -> (i128, Int) { (fraction.numerator, fraction.denominator) }
 

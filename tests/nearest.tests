@@ -1,8 +1,9 @@
 import earthmover {
-  Amount, CandidateError, Ground, Histogram, Neighbor, circle, from_counts, line, lower_bound,
-  nearest, plan,
+  Amount, CandidateError, Ground, Histogram, Neighbor, from_counts, line, lower_bound, nearest,
+  plan,
 }
-import ./costs { erratic_cost, signed_gap }
+import ./costs { signed_gap }
+import ./helpers { Collection, grounds }
 import ./model { SmallBin, SmallMass, SmallPiles, topped_up, widened }
 
 fn spikes(bins: [Int]) -> List<Histogram<Int>> { bins.map(bin => Histogram.of([(bin, 2)])) }
@@ -63,8 +64,6 @@ test "of several bad candidates, the first is reported, with its own reason" {
   }
 }
 
-type Collection = List<SmallPiles> where it.size <= 8
-
 test "a search gives what planning for every candidate would" (
   first: SmallPiles,
   rest: Collection,
@@ -72,7 +71,6 @@ test "a search gives what planning for every candidate would" (
   count: SmallMass,
   salt: u8,
 ) {
-  grounds: List<Ground<Int>> = [line(), circle(1 + salt % 12), :custom(erratic_cost(_, _, salt))]
   amounts: List<Amount> = [:all, :lighter, :exactly(salt % 13)]
   for amount in amounts {
     least_total = if amount is :lighter { 0 } else { 12 }
@@ -80,7 +78,7 @@ test "a search gives what planning for every candidate would" (
       piles => Histogram.of(topped_up(widened(piles), [(0, least_total)], spare))
     )
     (query, candidates) = (all[0], all[1..])
-    for ground in grounds {
+    for ground in grounds(salt) {
       planned = List.filled_by(candidates.size, index => Neighbor {
         index,
         plan: plan(query, candidates[index], ground, amount),

@@ -1,5 +1,5 @@
 import earthmover { Amount, Ground, Histogram, Move, circle, line, plan }
-import ./costs { erratic_cost }
+import ./helpers { grounds }
 import ./model { SmallBin, SmallPiles, topped_up, widened }
 
 test "moves follow the listings, and not the bins' own order" {
@@ -24,8 +24,20 @@ fn numbered(piles: [(Int, Int)]) -> Histogram<Listing> {
   Histogram.of(List.filled_by(piles.size, at => (Listing { at, bin: piles[at].0 }, piles[at].1)))
 }
 
-fn bin_of(listing: Listing) -> Int { listing.bin }
-fn listed_cost(from: Listing, to: Listing, salt: u8) -> Int { erratic_cost(from.bin, to.bin, salt) }
+// The same ground, for bins that are numbered.
+fn on_listings(ground: Ground<Int>) -> Ground<Listing> {
+  match ground {
+    :line(position) => :line(listed_position(_, position))
+    :circle(position, lap) => :circle(listed_position(_, position), lap)
+    :custom(cost) => :custom(listed_cost(_, _, cost))
+  }
+}
+
+fn listed_position(listing: Listing, position: fn(Int) -> Int) -> Int { position(listing.bin) }
+
+fn listed_cost(from: Listing, to: Listing, cost: fn(Int, Int) -> Int) -> Int {
+  cost(from.bin, to.bin)
+}
 
 test "whichever solver finds them, moves are in the order of their listings" (
   a: SmallPiles,
@@ -36,17 +48,10 @@ test "whichever solver finds them, moves are in the order of their listings" (
   from = topped_up(widened(a), widened(b), spare)
   to = topped_up(widened(b), widened(a), spare)
   (sources, targets) = (numbered(from), numbered(to))
-  lap = 1 + salt % 12
-  grounds: List<(Ground<Int>, Ground<Listing>)> = [
-    (line(), :line(bin_of)),
-    (circle(lap), :circle(bin_of, lap)),
-    (:custom(erratic_cost(_, _, salt)), :custom(listed_cost(_, _, salt))),
-  ]
-
-  for (ground, listed_ground) in grounds {
+  for ground in grounds(salt) {
     for required in 0..=sources.total {
       amount: Amount = :exactly(required)
-      moves = plan(sources, targets, listed_ground, amount).moves
+      moves = plan(sources, targets, on_listings(ground), amount).moves
       pairs = moves.map(move => (move.from.at, move.to.at))
       expect every at in 1..pairs.size { pairs[at - 1] < pairs[at] }
 

@@ -1,13 +1,11 @@
 import earthmover {
   Fraction, Ground, Histogram, Move, Plan, ShapeError, circle, from_counts, line, plan_by_shape,
 }
-import ./costs { erratic_cost, gap, gap_around, signed_gap, squared_gap, tenths }
+import ./costs { signed_gap, squared_gap, tenths }
+import ./helpers { good_and_bad_grounds, grounds_with_costs, large, most }
 import ./model {
   SmallBin, SmallPiles, common_total, enlarged, is_honest, least_work, scaled_to, total, widened,
 }
-
-const most = Int.max_value()
-const large = 4_294_967_296
 
 test "histograms of any sizes are planned at their smallest common total" {
   found = plan_by_shape(from_counts([1, 1]), from_counts([1, 1, 1]), :custom(squared_gap))
@@ -88,16 +86,9 @@ test "a plan by shape is honest and the cheapest, at the smallest total that's e
   to = b.map(((bin, mass)) => (Int(bin), Int(mass)))
   if total(from) == 0 or total(to) == 0 { return }
 
-  lap = 1 + Int(salt) % 12
-  grounds: List<(Ground<Int>, fn(Int, Int) -> Int)> = [
-    (line(), gap),
-    (circle(lap), gap_around(_, _, lap)),
-    (:custom(erratic_cost(_, _, salt)), erratic_cost(_, _, salt)),
-  ]
-
   common = common_total(from, to, sixths, 6)
   (source, target, required) = (scaled_to(from, common), scaled_to(to, common), common * sixths / 6)
-  for (ground, cost) in grounds {
+  for (ground, cost) in grounds_with_costs(salt) {
     found = plan_by_shape(Histogram.of(from), Histogram.of(to), ground, Fraction(sixths, 6))
     work = least_work(source, target, required, cost)
     expect found.common_total == common
@@ -117,8 +108,7 @@ test "size changes no plan or refusal by shape" (
   big_from = Histogram.of(enlarged(widened(a), choices.0))
   big_to = Histogram.of(enlarged(widened(b), choices.1))
   share = Fraction(sixths, 6)
-  ground: Ground<Int> =
-    each(line(), circle(1 + salt % 12), :custom(erratic_cost(_, _, salt)), :custom(signed_gap))
+  ground = each(good_and_bad_grounds(salt))
   found = plan_by_shape(from, to, ground, share) catch reason {
     expect plan_by_shape(big_from, big_to, ground, share) fails reason
     return

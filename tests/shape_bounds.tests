@@ -1,11 +1,8 @@
 import earthmover {
   Fraction, Ground, Histogram, Mass, circle, from_counts, line, lower_bound_by_shape, plan_by_shape,
 }
-import ./costs { erratic_cost, signed_gap }
+import ./helpers { good_and_bad_grounds, large, most }
 import ./model { SmallPiles, widened }
-
-const most = Int.max_value()
-const large = 4_294_967_296
 
 test "a bound by shape on a line is exact if all of the mass moves one way" {
   expect lower_bound_by_shape(from_counts([30, 10]), from_counts([0, 0, 5]), line())
@@ -30,8 +27,7 @@ test "a bound by shape is from 0 up to the distance, or is refused as its plan i
 ) {
   (from, to) = (Histogram.of(widened(a)), Histogram.of(widened(b)))
   share = Fraction(each(Int(sixths), 6), 6)
-  ground: Ground<Int> =
-    each(line(), circle(1 + salt % 12), :custom(erratic_cost(_, _, salt)), :custom(signed_gap))
+  ground = each(good_and_bad_grounds(salt))
   found = plan_by_shape(from, to, ground, share) catch reason {
     expect lower_bound_by_shape(from, to, ground, share) fails reason
     return

@@ -1,12 +1,10 @@
 import earthmover {
-  Fraction, Ground, Histogram, ShapeCandidateError, ShapeNeighbor, circle, from_counts, line,
+  Fraction, Ground, Histogram, ShapeCandidateError, ShapeNeighbor, from_counts, line,
   lower_bound_by_shape, nearest_by_shape, plan_by_shape,
 }
-import ./costs { erratic_cost, signed_gap, tenths }
+import ./costs { signed_gap, tenths }
+import ./helpers { Collection, grounds, large, most }
 import ./model { SmallBin, SmallMass, SmallPiles, enlarged, topped_up, widened }
-
-const most = Int.max_value()
-const large = 4_294_967_296
 
 fn collection(counts: [List<Int>]) -> List<Histogram<Int>> { counts.map(each => from_counts(each)) }
 
@@ -92,8 +90,6 @@ test "float bins are searched by shape, and an empty one is never asked about" {
   expect found.map(each => (each.index, each.plan.distance)) == [(1, Fraction(10, 3))]
 }
 
-type Collection = List<SmallPiles> where it.size <= 8
-
 // These fractions are small, so they can be ordered without the package's own `<`.
 fn is_less(a: Fraction, b: Fraction) -> Bool {
   a.numerator * b.denominator < b.numerator * a.denominator
@@ -116,8 +112,7 @@ test "a search by shape gives what planning, dropping and sorting would, at any 
   larger = piles.map(each => Histogram<Int>.of(enlarged(each, choice)))
   (query, candidates) = (all[0], all[1..])
   share = each(Fraction(1, 1), Fraction(salt % 7, 7))
-  grounds: List<Ground<Int>> = [line(), circle(1 + salt % 12), :custom(erratic_cost(_, _, salt))]
-  for ground in grounds {
+  for ground in grounds(salt) {
     var planned = List.filled_by(candidates.size, index => ShapeNeighbor {
       index,
       plan: plan_by_shape(query, candidates[index], ground, share),
