@@ -1,3 +1,5 @@
+import earthmover { line, plan }
+
 test "empty bins are left out, and the rest keep their order" {
   fruit = Histogram<Text>.of([("pear", 2), ("fig", 0), ("apple", 5)])
   expect fruit.bins == ["pear", "apple"] and fruit.masses == [2, 5] and fruit.total == 7
@@ -67,6 +69,11 @@ test "bins that are listed in turn keep their shares" {
 
   thirds = in_turn([0, 1, 2], 100).scaled_and_rounded(100)
   expect [0, 1, 2].map(bin => thirds.held_in(bin)) == [33, 34, 33]
+}
+
+test "observations that are scaled as they came are no distance from their tally" {
+  tally = Histogram<Int>.of([(9, 50), (17, 50)])
+  expect plan(in_turn([9, 17], 100).scaled_and_rounded(100), tally, line()).distance == 0
 }
 
 test "repeated bins needn't be numbers" {

@@ -82,9 +82,3 @@ test "the circle's shortcut agrees with the general solver" (seed: u64, reach: u
   expect plan(from, to, circle(lap)).distance
     == plan(from, to, :custom(gap_around(_, _, lap))).distance
 }
-
-test "observations that are scaled as they came are no distance from their tally" {
-  observed = Histogram<Int>.of(List.filled_by(200, at => ([9, 17][at % 2], 1)))
-  tally = Histogram<Int>.of([(9, 50), (17, 50)])
-  expect plan(observed.scaled_and_rounded(100), tally, line()).distance == 0
-}
