@@ -1,8 +1,10 @@
 // Checks that plans, and searches by shape, take about as long as README.md says.
 
-import earthmover { Amount, Ground, Histogram, circle, from_counts, line, nearest_by_shape, plan }
+import earthmover {
+  Amount, Ground, Histogram, Plan, circle, from_counts, line, nearest_by_shape, plan,
+}
 import random
-import /tests/costs { squared_gap }
+import /tests/costs { reach_cost, squared_gap, tolerance_cost }
 
 // The limit for up to a million pairs of bins. The slowest such plan here takes under half of it.
 const most_sorts = 40
@@ -21,19 +23,8 @@ fn sorts_to_run<E>(job: fn() fails E) -> F64 fails E {
   (Clock.monotonic() - sorted).float_seconds() / (sorted - start).float_seconds()
 }
 
-fn is_quick(
-  name: Str,
-  from: Histogram<Int>,
-  to: Histogram<Int>,
-  ground: Ground<Int>,
-  amount: Amount,
-  limit: Int = most_sorts,
-) -> Bool {
-  is_done_within(name, limit, () => { _ = plan(from, to, ground, amount) })
-}
-
 // A slow job is timed once more, in case the machine was busy.
-fn is_done_within<E>(name: Str, limit: Int, job: fn() fails E) -> Bool fails E {
+fn is_quick<E>(name: Str, limit: Int, job: fn() fails E) -> Bool fails E {
   for _ in 0..2 {
     sorts = sorts_to_run(job)
     if sorts <= F64(limit) { return true }
@@ -53,13 +44,9 @@ const total = 1_000_000_000
 fn are_bell_curves_quick() -> Bool {
   wide = from_counts(List.filled_by(1000, bin => bell(bin, 500, 333))).scaled_and_rounded(total)
   narrow = from_counts(List.filled_by(1000, bin => bell(bin, 500, 83))).scaled_and_rounded(total)
-  is_quick(
-    "95% of a wide bell onto a narrow one",
-    wide,
-    narrow,
-    :custom(squared_gap),
-    :exactly(total / 20 * 19),
-  )
+  is_quick("95% of a wide bell onto a narrow one", most_sorts, () => {
+    _ = plan(wide, narrow, :custom(squared_gap), :exactly(total / 20 * 19))
+  })
 }
 
 // The hours are listed as they were observed, one unit each.
@@ -67,7 +54,9 @@ fn are_observations_quick() -> Bool {
   var rng = random.new(1)
   observed = Histogram<Int>.of(List.filled_by(30_000, _ => (rng.below(24), 1)))
   tally = from_counts(List.filled_by(24, hour => 1 + hour * 110))
-  is_quick("30,000 observations onto a tally", observed, tally, :custom(squared_gap), :lighter)
+  is_quick("30,000 observations onto a tally", most_sorts, () => {
+    _ = plan(observed, tally, :custom(squared_gap), :lighter)
+  })
 }
 
 // Nearly all of the mass stays behind. There are 400 million pairs, so this has a higher limit.
@@ -75,34 +64,27 @@ fn is_small_amount_quick() -> Bool {
   var rng = random.new(1)
   from = from_counts(List.filled_by(20_000, _ => 1 + rng.below(1000)))
   to = from_counts(List.filled_by(20_000, _ => 1 + rng.below(1000)))
-  is_quick("one unit from 20,000 bins", from, to, line(), :exactly(1), limit: 250)
+  is_quick("one unit from 20,000 bins", 250, () => { _ = plan(from, to, line(), :exactly(1)) })
 }
 
 // All but one of the units stay in place.
 fn is_long_shift_quick() -> Bool {
   ones = List.filled(1_000_000, 1)
   (from, to) = (from_counts(ones), from_counts([0] + ones))
-  is_quick("a million bins shifted by one", from, to, line(), :all, limit: 20)
+  is_quick("a million bins shifted by one", 20, () => { _ = plan(from, to, line()) })
 }
 
 // Noisy histograms have nearly the same mean, so about half of them have to be planned.
 fn is_shape_search_quick() -> Bool {
   var rng = random.new(1)
   all = List.filled_by(10_001, _ => from_counts(List.filled_by(256, _ => 1 + rng.below(1000))))
-  is_done_within("the 10 nearest of 10,000 shapes", 20, () => {
+  is_quick("the 10 nearest of 10,000 shapes", 20, () => {
     _ = nearest_by_shape(all[0], all[1..], 10, line())
   })
 }
 
-fn beyond(from: Int, to: Int, tolerance: Int) -> Int {
-  if (from - to).abs() <= tolerance { 0 } else { 1 }
-}
-
-fn within(from: Int, to: Int, reach: Int) -> Int {
-  gap = (from - to).abs()
-  if gap <= reach { gap } else { 1_000_000 }
-}
-
+fn with_tolerance(tolerance: Int) -> Ground<Int> { :custom(tolerance_cost(_, _, tolerance)) }
+fn with_reach(reach: Int) -> Ground<Int> { :custom(reach_cost(_, _, reach, 1_000_000)) }
 fn relative_gap(from: Int, to: Int) -> Int { 1_000_000 * (from - to).abs() / (from + to + 1) }
 
 // One unit in each of `size` bins.
@@ -110,58 +92,38 @@ fn ones(size: Size, start: Int, step: Int = 1) -> Histogram<Int> {
   Histogram.of(List.filled_by(size, at => (start + at * step, 1)))
 }
 
-// The answer is the distance and the mass that stays in place.
-fn is_quick_and_right(
-  name: Str,
-  pair: [Histogram<Int>],
-  ground: Ground<Int>,
-  answer: (i128, Int),
-  amount: Amount = :all,
-) -> Bool {
-  is_done_within(name, most_sorts_for_2000, () => {
-    found = plan(pair[0], pair[1], ground, amount)
-    in_place = found.moves.filter(move => move.work == 0).sum(move => Int(move.mass))
-    if (found.distance, in_place) != answer {
-      panic("{name}: expected {answer}, but got {(found.distance, in_place)}")
-    }
-  })
-}
+// Each is a name, the two histograms, a ground and an amount, and then the answer: the distance and
+// the mass that stays in place.
+type Chain = (Text, Histogram<Int>, Histogram<Int>, Ground<Int>, Amount, (i128, Int))
 
 // The cheap moves form one long chain, and a saving has to be passed along it.
 fn are_chains_quick() -> Bool {
-  (shifted, interleaved) = ([ones(2000, 0), ones(2000, 100)], [ones(2000, 0, 2), ones(2000, 1, 2)])
-  verdicts = [
-    is_quick_and_right(
-      "tolerance 1",
-      [ones(2000, 0), ones(2000, 5)],
-      :custom(beyond(_, _, 1)),
-      (4, 1996),
-    ),
-    is_quick_and_right("tolerance 10", shifted, :custom(beyond(_, _, 10)), (90, 1910)),
-    is_quick_and_right("reach 2", shifted, :custom(within(_, _, 2)), (98_003_804, 0)),
-    is_quick_and_right("even to odd", interleaved, :custom(within(_, _, 2)), (2000, 0)),
-    is_quick_and_right(
-      "relative gap",
-      interleaved,
-      :custom(relative_gap),
-      (172_789, 0),
-      :exactly(1000),
-    ),
-    is_quick_and_right(
-      "tolerance 1, 3,000 bins",
-      [ones(3000, 0), ones(3000, 5)],
-      :custom(beyond(_, _, 1)),
-      (4, 2996),
-    ),
-    is_quick_and_right(
-      "reach 2, 3,000 bins",
-      [ones(3000, 0), ones(3000, 100)],
-      :custom(within(_, _, 2)),
-      (98_005_804, 0),
-    ),
+  (row, longer, even, odd) = (ones(2000, 0), ones(3000, 0), ones(2000, 0, 2), ones(2000, 1, 2))
+  chains: List<Chain> = [
+    ("tolerance 1", row, ones(2000, 5), with_tolerance(1), :all, (4, 1996)),
+    ("tolerance 10", row, ones(2000, 100), with_tolerance(10), :all, (90, 1910)),
+    ("reach 2", row, ones(2000, 100), with_reach(2), :all, (98_003_804, 0)),
+    ("even to odd", even, odd, with_reach(2), :all, (2000, 0)),
+    ("relative gap", even, odd, :custom(relative_gap), :exactly(1000), (172_789, 0)),
+    ("tolerance 1, 3,000 bins", longer, ones(3000, 5), with_tolerance(1), :all, (4, 2996)),
+    ("reach 2, 3,000 bins", longer, ones(3000, 100), with_reach(2), :all, (98_005_804, 0)),
   ]
 
+  var verdicts = List<Bool>()
+  for (name, from, to, ground, amount, answer) in chains {
+    verdicts.push(is_quick(name, most_sorts_for_2000, () => {
+      check_answer(name, plan(from, to, ground, amount), answer)
+    }))
+  }
+
   not verdicts.has(false)
+}
+
+fn check_answer(name: Str, found: Plan<Int>, answer: (i128, Int)) {
+  in_place = found.moves.filter(move => move.work == 0).sum(move => Int(move.mass))
+  if (found.distance, in_place) != answer {
+    panic("{name}: expected {answer}, but got {(found.distance, in_place)}")
+  }
 }
 
 // Bins that are scattered at random are the easy case. So these problems have smooth or lopsided
@@ -222,7 +184,7 @@ fn is_drawn_problem_quick(edit rng: random.Rng, sources: Size, targets: Size) ->
   }
 
   name = "{percent}% of {from_name} onto {to_name}, cost {cost}"
-  is_quick(name, from, to, ground, :exactly(total / 100 * percent))
+  is_quick(name, most_sorts, () => { _ = plan(from, to, ground, :exactly(total / 100 * percent)) })
 }
 
 // Moves are only cheap up to some length. That's hardest when one histogram is the other shifted,
@@ -245,14 +207,16 @@ fn is_drawn_step_quick(edit rng: random.Rng) -> Bool {
   )
 
   (kind, ground): (Str, Ground<Int>) = if rng.below(2) == 0 {
-    ("tolerance", :custom(beyond(_, _, longest)))
+    ("tolerance", with_tolerance(longest))
   } else {
-    ("reach", :custom(within(_, _, longest)))
+    ("reach", with_reach(longest))
   }
 
   percent = drawn(edit rng, [95, 100, 100, 100])
   name = "{percent}% of {from_name} onto {to_name}, shifted by {shift}, {kind} {longest}"
-  is_quick(name, from, to, ground, :exactly(total / 100 * percent), limit: most_sorts_for_2000)
+  is_quick(name, most_sorts_for_2000, () => {
+    _ = plan(from, to, ground, :exactly(total / 100 * percent))
+  })
 }
 
 fn main() -> u8 {

@@ -11,6 +11,16 @@ pub fn gap_around(from: Int, to: Int, lap: Int) -> Int {
   min((from - to).floor_mod(lap), (to - from).floor_mod(lap))
 }
 
+// A move is free if its bins are close enough, and otherwise costs 1.
+pub fn tolerance_cost(from: Int, to: Int, tolerance: Int) -> Int {
+  if gap(from, to) <= tolerance { 0 } else { 1 }
+}
+
+// A move costs its length, or a penalty if that's beyond the reach.
+pub fn reach_cost(from: Int, to: Int, reach: Int, penalty: Int) -> Int {
+  if gap(from, to) <= reach { gap(from, to) } else { penalty }
+}
+
 // A cost with no pattern. It isn't symmetric, and staying put needn't be free.
 pub fn erratic_cost(from: Int, to: Int, salt: u8) -> Int {
   (from * from * 7 + from * to * (Int(salt) + 3) + to * 13 + salt).floor_mod(11)
