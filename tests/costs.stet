@@ -11,6 +11,10 @@ pub fn gap_around(from: Int, to: Int, lap: Int) -> Int {
   min((from - to).floor_mod(lap), (to - from).floor_mod(lap))
 }
 
+pub fn uphill_cost(from: Int, to: Int) -> Int {
+  if to > from { 10 * (to - from) } else { from - to }
+}
+
 // A move is free if its bins are close enough, and otherwise costs 1.
 pub fn tolerance_cost(from: Int, to: Int, tolerance: Int) -> Int {
   if gap(from, to) <= tolerance { 0 } else { 1 }

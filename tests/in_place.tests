@@ -3,7 +3,7 @@ import earthmover {
   plan_by_shape,
 }
 import random
-import ./costs { erratic_cost, gap, length, squared_gap, tenths }
+import ./costs { erratic_cost, gap, length, reach_cost, squared_gap, tolerance_cost, tenths }
 import ./model {
   SmallPiles, has_relay, is_honest, mass_in_place, most_in_place, overlap, scaled_to, total,
   widened,
@@ -65,6 +65,27 @@ test "mass that stays counts toward a partial match" {
 test "mass doesn't stay if that would cost more" {
   found = plan(from_counts([1, 1, 0]), from_counts([0, 1, 1]), :custom(squared_gap))
   expect rows(found.moves) == [(0, 1, 1, 1), (1, 2, 1, 1)]
+}
+
+test "mass that moves within a tolerance stays in place" {
+  (from, to) = (from_counts([1, 1, 1]), from_counts([0, 0, 5, 0, 0, 5]))
+  found = plan_by_shape(from, to, :custom(tolerance_cost(_, _, 1)))
+  expect found.distance == Fraction(1, 2) and found.common_total == 6
+  expect mass_in_place(found.moves) == 3
+}
+
+test "a partial match only pays a penalty when it has to, and mass still stays" {
+  (from, to) = (from_counts([2, 2]), from_counts([0, 1, 1, 0, 0, 2]))
+  (required, distance) = each((2, 1), (3, 1001))
+  found = plan(from, to, :custom(reach_cost(_, _, 1, 1000)), :exactly(required))
+  expect found.distance == distance and mass_in_place(found.moves) == 1
+}
+
+fn free(_from: Int, _to: Int) -> Int { 0 }
+
+test "if every move is free, all of the mass stays" {
+  found = plan(from_counts([3, 4]), from_counts([0, 1, 6]), :custom(free))
+  expect found.distance == 0 and mass_in_place(found.moves) == 7
 }
 
 fn gap_with_fee(from: Int, to: Int, fee: Int) -> Int {

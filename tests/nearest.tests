@@ -2,7 +2,7 @@ import earthmover {
   Amount, CandidateError, Ground, Histogram, Neighbor, from_counts, line, lower_bound, nearest,
   plan,
 }
-import ./costs { signed_gap }
+import ./costs { signed_gap, uphill_cost }
 import ./helpers { Collection, grounds }
 import ./model { SmallBin, SmallMass, SmallPiles, topped_up, widened }
 
@@ -20,8 +20,9 @@ test "the count may be 0, or more than there are candidates" {
   expect nearest(from_counts([2]), [], 3, line()).neighbors == []
 }
 
-fn uphill_cost(from: Int, to: Int) -> Int {
-  if to > from { 10 * (to - from) } else { from - to }
+test "a search with no candidates isn't refused for a bad amount" {
+  ranking = nearest(from_counts([2]), [], 3, line(), :exactly(-1))
+  expect ranking.neighbors == [] and ranking.skipped == 0
 }
 
 test "mass moves from the query to the candidate" {

@@ -44,6 +44,16 @@ test "float bins are planned by shape, and each listing gets its own moves" {
   expect found.moves.map(move => move.mass) == [1, 1, 2]
 }
 
+test "splitting a bin into two listings can raise the common total, but not the distance" {
+  whole = plan_by_shape(from_counts([2, 2]), from_counts([0, 5]), line())
+  expect whole.distance == Fraction(1, 2) and whole.common_total == 2
+
+  split = plan_by_shape(Histogram<Int>.of([(0, 1), (1, 2), (0, 1)]), from_counts([0, 5]), line())
+  expect split.distance == Fraction(1, 2) and split.common_total == 4
+  expect split.moves.map(move => (move.mass, move.from, move.to))
+    == [(1, 0, 1), (2, 1, 1), (1, 0, 1)]
+}
+
 test "large totals are only refused if their common total is too large" {
   (from, to) = (from_counts([1, large - 1]), from_counts([1, large]))
   expect plan_by_shape(from, to, line(), Fraction(each(0, 1), 1)) fails :common_total_too_large

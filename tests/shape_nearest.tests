@@ -1,18 +1,21 @@
 import earthmover {
-  Fraction, Ground, Histogram, ShapeCandidateError, ShapeNeighbor, from_counts, line,
-  lower_bound_by_shape, nearest_by_shape, plan_by_shape,
+  Fraction, Ground, Histogram, ShapeCandidateError, ShapeNeighbor, ShapeRanking, circle,
+  from_counts, line, lower_bound_by_shape, nearest_by_shape, plan_by_shape,
 }
-import ./costs { signed_gap, tenths }
+import ./costs { signed_gap, tenths, uphill_cost }
 import ./helpers { Collection, grounds, large, most }
 import ./model { SmallBin, SmallMass, SmallPiles, enlarged, topped_up, widened }
 
 fn collection(counts: [List<Int>]) -> List<Histogram<Int>> { counts.map(each => from_counts(each)) }
 
 // The neighbors' indexes and distances, and the number skipped.
+fn summary(ranking: ShapeRanking<Int>) -> (List<Text>, Int) {
+  (ranking.neighbors.map(each => "{each.index} at {each.plan.distance}"), ranking.skipped)
+}
+
 fn among_five(count: Size, limit: Fraction?) -> (List<Text>, Int) {
   candidates = collection([[0, 1], [3, 1], [1000, 1000], [1], [0, 0, 5]])
-  ranking = nearest_by_shape(from_counts([30, 10]), candidates, count, line(), limit: limit)
-  (ranking.neighbors.map(each => "{each.index} at {each.plan.distance}"), ranking.skipped)
+  summary(nearest_by_shape(from_counts([30, 10]), candidates, count, line(), limit: limit))
 }
 
 test "neighbors by shape come nearest first, and ties go to the earlier one" {
@@ -26,6 +29,27 @@ test "a neighbor may be at the limit, and a bound beyond it skips its candidate"
   expect among_five(2, Fraction(3, 4)) == (["1 at 0", "2 at 1/4"], 3)
   expect among_five(5, Fraction(1, 5)) == (["1 at 0"], 4)
   expect among_five(5, Fraction(-1, 1)) == ([], 5)
+}
+
+test "a search by shape takes a circle, a share and a limit together" {
+  query = Histogram<Int>.of([(23, 3), (1, 1)])
+  candidates = [
+    Histogram<Int>.of([(22, 9)]),
+    Histogram<Int>.of([(0, 1), (12, 1)]),
+    Histogram<Int>.of([(23, 5), (2, 5)]),
+  ]
+
+  (half, quarter) = (Fraction(1, 2), Fraction(1, 4))
+  expect summary(nearest_by_shape(query, candidates, 3, circle(24), half, limit: half))
+    == (["2 at 0", "0 at 1/2", "1 at 1/2"], 0)
+  expect summary(nearest_by_shape(query, candidates, 3, circle(24), half, limit: quarter))
+    == (["2 at 0"], 2)
+}
+
+test "by shape too, mass moves from the query to the candidate" {
+  candidates = collection([[0, 1, 1], [9]])
+  ranking = nearest_by_shape(from_counts([0, 4]), candidates, 2, :custom(uphill_cost))
+  expect summary(ranking).0 == ["1 at 1", "0 at 5"]
 }
 
 test "any fraction can be a limit" {
