@@ -63,39 +63,50 @@ fn time_plan<Bin: Owned + Copy>(
   Console.print("{name}: {found.moves.size} moves in {(Clock.monotonic() - start).ms()} ms")
 }
 
-// The first histogram is the query.
-fn time_search<Bin: Owned + Copy>(name: Str, histograms: [Histogram<Bin>], ground: Ground<Bin>) {
+// Times a search, which gives its 10 distances and the number skipped, against planning every
+// candidate. The first histogram is the query.
+fn time_skipping<Bin: Owned + Copy, Distance: Ordered + Plain, E>(
+  name: Str,
+  histograms: [Histogram<Bin>],
+  search: fn(Histogram<Bin>, [Histogram<Bin>]) -> (List<Distance>, Size) fails E,
+  distance: fn(Histogram<Bin>, Histogram<Bin>) -> Distance fails E,
+) fails E {
   (query, candidates) = (histograms[0], histograms[1..])
   start = Clock.monotonic()
-  ranking = nearest(query, candidates, 10, ground)
+  (found, skipped) = search(query, candidates)
   searched = Clock.monotonic()
-  distances = candidates.map(candidate => plan(query, candidate, ground).distance).sorted()
+  distances = candidates.map(candidate => distance(query, candidate)).sorted()
   scanned = Clock.monotonic()
 
-  if ranking.neighbors.map(neighbor => neighbor.plan.distance) != distances[..10] {
-    panic("skipping changed the neighbors")
-  }
+  if found != distances[..10] { panic("skipping changed the neighbors") }
 
   times = "{(searched - start).ms()} ms, against {(scanned - searched).ms()} ms for all"
-  Console.print("{name}: skipped {ranking.skipped} of {candidates.size} in {times}")
+  Console.print("{name}: skipped {skipped} of {candidates.size} in {times}")
 }
 
-// The same by shape, for counts on a line.
+fn time_search<Bin: Owned + Copy>(name: Str, histograms: [Histogram<Bin>], ground: Ground<Bin>) {
+  time_skipping(
+    name,
+    histograms,
+    (query, candidates) => {
+      ranking = nearest(query, candidates, 10, ground)
+      (ranking.neighbors.map(neighbor => neighbor.plan.distance), ranking.skipped)
+    },
+    (query, candidate) => plan(query, candidate, ground).distance,
+  )
+}
+
+// The samples are counts on a line.
 fn time_shape_search(name: Str, samples: [List<Int>]) {
-  histograms = samples.map(counts => from_counts(counts))
-  (query, candidates) = (histograms[0], histograms[1..])
-  start = Clock.monotonic()
-  ranking = nearest_by_shape(query, candidates, 10, line())
-  searched = Clock.monotonic()
-  distances = candidates.map(candidate => plan_by_shape(query, candidate, line()).distance).sorted()
-  scanned = Clock.monotonic()
-
-  if ranking.neighbors.map(neighbor => neighbor.plan.distance) != distances[..10] {
-    panic("skipping changed the neighbors")
-  }
-
-  times = "{(searched - start).ms()} ms, against {(scanned - searched).ms()} ms for all"
-  Console.print("{name}: skipped {ranking.skipped} of {candidates.size} in {times}")
+  time_skipping(
+    name,
+    samples.map(counts => from_counts(counts)),
+    (query, candidates) => {
+      ranking = nearest_by_shape(query, candidates, 10, line())
+      (ranking.neighbors.map(neighbor => neighbor.plan.distance), ranking.skipped)
+    },
+    (query, candidate) => plan_by_shape(query, candidate, line()).distance,
+  )
 }
 
 fn main() {
