@@ -6,13 +6,14 @@
 
 part of simplex
 
-// A *lead* is a node of the tree whose row or column of the table is waiting to be searched.
+// A *lead* is a source or a target whose row or column of the table is waiting to be searched.
 type Chase {
   rows: Size,
   columns: Size,
   order: List<Size>,
-  leads: Deque<Size>,
-  is_lead: List<Bool>,
+  leads: Deque<End>,
+  is_source_lead: List<Bool>,
+  is_target_lead: List<Bool>,
   rng: random.Rng,
 }
 
@@ -29,8 +30,16 @@ fn Chase.new(rows: Size, columns: Size) -> Chase {
     columns,
     order: List.filled_by(rows, from => from),
     leads: Deque(),
-    is_lead: List.filled(rows + columns, false),
+    is_source_lead: List.filled(rows, false),
+    is_target_lead: List.filled(columns, false),
     rng: random.new(1),
+  }
+}
+
+fn Chase.is_lead(self, end: End) -> edit Bool {
+  match end {
+    :source(from) => @is_source_lead[from]
+    :target(to) => @is_target_lead[to]
   }
 }
 
@@ -46,14 +55,17 @@ fn Chase.improve(edit self, problem: Problem, edit tree: Tree) -> Bool {
   if not has_pivoted { return false }
 
   var pairs_left = passes_for_leads * @rows * @columns
-  while pairs_left > 0 and @leads.pop_front() is some(node) {
-    @is_lead[node] = false
-    if node < @rows {
-      _ = @search_row(problem, edit tree, node)
-      pairs_left -= @columns
-    } else {
-      @search_column(problem, edit tree, node - @rows)
-      pairs_left -= @rows
+  while pairs_left > 0 and @leads.pop_front() is some(lead) {
+    @is_lead(lead) = false
+    match lead {
+      :source(from) => {
+        _ = @search_row(problem, edit tree, from)
+        pairs_left -= @columns
+      }
+      :target(to) => {
+        @search_column(problem, edit tree, to)
+        pairs_left -= @rows
+      }
     }
   }
 
@@ -66,15 +78,15 @@ fn Chase.search_row(edit self, problem: Problem, edit tree: Tree, from: Size) ->
   var best = Partner {}
   for to, target_height in target_heights {
     best.consider(
-      tree,
-      @rows + to,
+      to,
       height - target_height,
       () => score_with_extras(problem, from, to),
+      target => tree.flow_above(:target(target)),
     )
   }
 
-  target = best.node else return false
-  @pivot(problem, edit tree, from, target - @rows)
+  to = best.index else return false
+  @pivot(problem, edit tree, from, to)
   true
 }
 
@@ -84,41 +96,46 @@ fn Chase.search_column(edit self, problem: Problem, edit tree: Tree, to: Size) {
   var best = Partner {}
   for from in 0..@rows {
     best.consider(
-      tree,
       from,
       tree.source_height(from) - height,
       () => score_with_extras(problem, from, to),
+      source => tree.flow_above(:source(source)),
     )
   }
 
-  if best.node is some(from) { @pivot(problem, edit tree, from, to) }
+  if best.index is some(from) { @pivot(problem, edit tree, from, to) }
 }
 
 fn Chase.pivot(edit self, problem: Problem, edit tree: Tree, from: Size, to: Size) {
-  (cut_source, cut_target) = tree.pivot(from, @rows + to, score_with_extras(problem, from, to))
-  for end in [from, @rows + to, cut_source, cut_target] {
-    tree.visit_around(end, nodes_below, node => {
-      if not replace(edit @is_lead[node], true) { @leads.push_back(node) }
+  cut = tree.pivot(from, to, score_with_extras(problem, from, to))
+  ends: [End?; 4] = [:source(from), :target(to), cut.0, cut.1]
+  for end in ends {
+    tree.visit_around(end else continue, nodes_below, near => {
+      if not replace(edit @is_lead(near), true) { @leads.push_back(near) }
     })
   }
 }
 
 // The other end of the best pivot so far in a row or a column, and what each unit would save. Until
 // there is one, that's the least that a pivot has to save.
-type Partner { node: Size? = none, saving: i128 = 1 }
+type Partner { index: Size? = none, saving: i128 = 1 }
 
 // A move saves its drop in height, less its score. The score is slow to fetch down a column, so
-// it's left alone if the drop is too small anyway. Ties go to the node whose edge has more mass to
+// it's left alone if the drop is too small anyway. Ties go to the end whose edge has more mass to
 // give up, or a heavy bin could be moved a few units at a time, by way of light ones.
-inline fn Partner.consider(edit self, tree: Tree, node: Size, drop: i128, score_of: fn() -> i128) {
+inline fn Partner.consider(
+  edit self,
+  index: Size,
+  drop: i128,
+  score_of: fn() -> i128,
+  flow_above: fn(Size) -> Int,
+) {
   if drop < @saving { return }
   saving = drop - score_of()
   if saving < @saving { return }
-  if saving == @saving
-      and @node is some(other)
-      and tree.flow_above(node) <= tree.flow_above(other) {
+  if saving == @saving and @index is some(other) and flow_above(index) <= flow_above(other) {
     return
   }
 
-  (@node, @saving) = (node, saving)
+  (@index, @saving) = (index, saving)
 }

@@ -8,7 +8,7 @@ import ./histogram { Mass }
 import ./problem { Costs, IndexMove, Problem, score }
 import ./staying { TieBreak }
 import ./track { Track }
-import ./tree { Tree }
+import ./tree { End, Tree }
 
 // A move that isn't in the tree, and the height that it would give its source. Each unit saves as
 // much as that's below the source's height now.
@@ -95,15 +95,8 @@ fn optimize(problem: Problem) -> (List<IndexMove>, Heights) {
     }
   }
 
-  var moves = List<IndexMove>()
-  for node in 0..supply.size + demand.size {
-    (from, target, mass) = tree.shipment(node) else continue
-    to = target - supply.size
-    if from < problem.supply.size and to < problem.demand.size {
-      moves.push(IndexMove { from, to, mass })
-    }
-  }
-
+  var moves = tree.moves()
+  moves.retain(move => move.from < problem.supply.size and move.to < problem.demand.size)
   heights = Heights {
     from: List.filled_by(problem.supply.size, from => tree.source_height(from)),
     to: tree.target_heights()[..problem.demand.size],
@@ -161,7 +154,7 @@ fn Scan.improve(edit self, problem: Problem, edit tree: Tree) -> Int {
   @rng.shuffle(edit @turns)
 
   // Each round takes every turn one block further along its row.
-  (rows, rounds) = (@favorites.size, @columns.ceil_div(block_size))
+  rounds = @columns.ceil_div(block_size)
   var pivots = 0
   for round in 0..rounds {
     for turn, from in @turns {
@@ -169,7 +162,7 @@ fn Scan.improve(edit self, problem: Problem, edit tree: Tree) -> Int {
       Pivot { to, height } = @best_in_block(problem, tree, from, start)
       @favorites[from] = to
       if height < tree.source_height(from) {
-        tree.pivot(from, rows + to, score_with_extras(problem, from, to))
+        tree.pivot(from, to, score_with_extras(problem, from, to))
         pivots += 1
       }
     }

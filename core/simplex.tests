@@ -22,9 +22,8 @@ test "the start finds the only way around a penalty, however the bins are listed
   var tree = Tree.new(masses, masses)
   start_below(100, with_costs(rows, masses), masses, masses, edit tree)
 
-  shipments = List.filled_by(2 * masses.size, node => tree.shipment(node)).filter_map(each => each)
-  expect shipments.sorted()
-    == List.filled_by(masses.size, at => (Size(at), Size(masses.size + at), masses[at]))
+  expect tree.moves().sorted_by(move => move.from)
+    == List.filled_by(masses.size, at => IndexMove { from: at, to: at, mass: masses[at] })
 }
 
 // Few small problems get as far as a chase, so here it does all of the work.
@@ -36,10 +35,7 @@ test "a chase alone finds a plan that's as good as any" (seed: u64, unit: u32) {
   var tree = Tree.new(masses, masses), chase = Chase.new(masses.size, masses.size)
   while chase.improve(problem, edit tree) {}
 
-  shipments = List.filled_by(2 * masses.size, node => tree.shipment(node)).filter_map(each => each)
-  moves =
-    shipments.map(((from, target, mass)) => IndexMove { from, to: target - masses.size, mass })
-  best = solve(problem)
+  (moves, best) = (tree.moves(), solve(problem))
   expect problem.checked_work(moves) == best.distance
   expect mass_in_place(moves, problem) == mass_in_place(best.moves, problem)
 }

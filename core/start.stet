@@ -48,7 +48,7 @@ fn start_below(penalty: u64, problem: Problem, supply: [Mass], demand: [Mass], e
     for from in sources {
       // Both bins still hang from the root, so the pivot moves just this much.
       mass = min(room, left[from])
-      tree.pivot(from, supply.size + to, score_with_extras(problem, from, to))
+      tree.pivot(from, to, score_with_extras(problem, from, to))
       (room, left[from]) = (room - mass, left[from] - mass)
       if left[from] == 0 {
         for other in waiting {

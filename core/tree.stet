@@ -2,16 +2,22 @@
 //
 // Its nodes are the sources, then the targets, and last an artificial root. Mass only travels along
 // the tree's edges: a source sends mass to its parent, and a target receives mass from its parent.
+// Node numbers never leave this module. Its callers know a source and a target by their own
+// indexes, `from` and `to`, as they do in a problem.
 //
 // A source with no children is *asleep*. It isn't in its parent's list of children, and its own
 // height and depth go stale, so a pivot's time depends on the number of targets and not of sources.
 
 import ./histogram { Mass }
+import ./problem { IndexMove }
 
-// Going through the root costs more than any direct move, so no mass is left there in the end.
-const root_cost: i128 = 1 << 96
+// Either end of a move, by its index among its own kind.
+pub type End = source(Size) | target(Size)
 
-type Edge { flow: Int, cost: i128 }
+// Going through the root scores more than any direct move, so no mass is left there in the end.
+const root_score: i128 = 1 << 96
+
+type Edge { flow: Int, score: i128 }
 
 type Node {
   parent: Size,
@@ -22,7 +28,7 @@ type Node {
   previous_sibling: Size? = none,
 }
 
-// Along each edge, the mass drops in height by exactly that edge's cost.
+// Along each edge, the mass drops in height by exactly that edge's score.
 pub type Tree {
   source_count: Size,
   nodes: List<Node>,
@@ -33,9 +39,9 @@ pub type Tree {
 // Starts with all of the mass going through the root.
 pub fn Tree.new(supply: [Mass], demand: [Mass]) -> Tree {
   root = supply.size + demand.size
-  nodes = supply.map(mass => Node.new(root, Edge { flow: mass, cost: 0 }))
-    + demand.map(mass => Node.new(root, Edge { flow: mass, cost: root_cost }))
-    + [Node.new(root, Edge { flow: 0, cost: 0 })]
+  nodes = supply.map(mass => Node.new(root, Edge { flow: mass, score: 0 }))
+    + demand.map(mass => Node.new(root, Edge { flow: mass, score: root_score }))
+    + [Node.new(root, Edge { flow: 0, score: 0 })]
 
   var tree = Tree {
     source_count: supply.size,
@@ -54,28 +60,40 @@ pub fn Tree.new(supply: [Mass], demand: [Mass]) -> Tree {
 
 fn Node.new(parent: Size, edge: Edge) -> Node { Node { parent, edge, depth: 0 } }
 
-pub fn Tree.source_height(self, source: Size) -> i128 {
-  @heights[@nodes[source].parent] + @nodes[source].edge.cost
+fn Tree.node_of(self, end: End) -> Size {
+  match end {
+    :source(from) => from
+    :target(to) => @source_count + to
+  }
+}
+
+// The root is neither a source nor a target.
+fn Tree.end_at(self, node: Size) -> End? {
+  if node == @nodes.size - 1 { return none }
+  if @is_source(node) { :source(node) } else { :target(node - @source_count) }
+}
+
+pub fn Tree.source_height(self, from: Size) -> i128 {
+  @heights[@nodes[from].parent] + @nodes[from].edge.score
 }
 
 // The target that a source hangs from, or none if it hangs from the root.
-pub fn Tree.parent_target(self, source: Size) -> Size? {
-  parent = @nodes[source].parent
+pub fn Tree.parent_target(self, from: Size) -> Size? {
+  parent = @nodes[from].parent
   if parent == @nodes.size - 1 { none } else { parent - @source_count }
 }
 
 pub fn Tree.target_heights(self) -> [i128] { @heights[@source_count..@heights.size - 1] }
 
-// The mass on the edge from a node to its parent.
-pub fn Tree.flow_above(self, node: Size) -> Int { @nodes[node].edge.flow }
+// The mass on the edge from a source or a target to its parent.
+pub fn Tree.flow_above(self, end: End) -> Int { @nodes[@node_of(end)].edge.flow }
 
-// Visits a node, its parent, and those of the other kind among the first `count` in its subtree.
+// Visits an end, its parent, and those of the other kind among the first `count` in its subtree.
 // The root is left out.
-pub fn Tree.visit_around(self, center: Size, count: Size, visit: fn(Size)) {
-  root = @nodes.size - 1
-  if center == root { return }
+pub fn Tree.visit_around(self, end: End, count: Size, visit: fn(End)) {
+  center = @node_of(end)
   @visit_with_sleeper(center, visit)
-  if @nodes[center].parent != root { @visit_with_sleeper(@nodes[center].parent, visit) }
+  @visit_with_sleeper(@nodes[center].parent, visit)
 
   var node = center
   for _ in 1..count {
@@ -85,21 +103,31 @@ pub fn Tree.visit_around(self, center: Size, count: Size, visit: fn(Size)) {
 }
 
 // A walk of the tree never meets a source that's asleep, though one is often the end of a chain.
-fn Tree.visit_with_sleeper(self, node: Size, visit: fn(Size)) {
-  visit(node)
-  if @last_asleep[node] is some(source) and @nodes[source].parent == node { visit(source) }
+fn Tree.visit_with_sleeper(self, node: Size, visit: fn(End)) {
+  end = @end_at(node) else return
+  visit(end)
+  if @last_asleep[node] is some(from) and @nodes[from].parent == node { visit(:source(from)) }
 }
 
-// Returns the source and the target that a node's edge joins, and its mass, unless it carries none.
-pub fn Tree.shipment(self, node: Size) -> (Size, Size, Mass)? {
-  mass = try Mass.of(@nodes[node].edge.flow)
-  parent = @nodes[node].parent
-  if @is_source(node) { (node, parent, mass) } else { (parent, node, mass) }
+// The mass that goes straight from a source to a target, and not through the root.
+pub fn Tree.moves(self) -> List<IndexMove> {
+  var moves = List<IndexMove>()
+  for node, Node { parent, edge, .. } in @nodes {
+    mass = Mass.of(edge.flow) else continue
+    (sender, receiver) = if @is_source(node) { (node, parent) } else { (parent, node) }
+    if @end_at(sender) is some(:source(from)) and @end_at(receiver) is some(:target(to)) {
+      moves.push(IndexMove { from, to, mass })
+    }
+  }
+
+  moves
 }
 
-// Adds the edge from `source` to `target`. That closes a cycle, so this sends as much as it can
-// around it, and removes an edge that has been emptied. Returns that edge's two ends.
-pub fn Tree.pivot(edit self, source: Size, target: Size, cost: i128) -> ignorable (Size, Size) {
+// Adds the edge from a source to a target. That closes a cycle, so this sends as much as it can
+// around it, and removes an edge that has been emptied. Returns that edge's two ends, with none for
+// the root.
+pub fn Tree.pivot(edit self, from: Size, to: Size, score: i128) -> ignorable (End?, End?) {
+  (source, target) = (@node_of(:source(from)), @node_of(:target(to)))
   @wake(source)
   apex = @common_ancestor(source, target)
   (source_side_node, source_side_flow) = @bottleneck(source, apex)
@@ -108,18 +136,18 @@ pub fn Tree.pivot(edit self, source: Size, target: Size, cost: i128) -> ignorabl
   @reroute(source, apex, flow)
   @reroute(target, apex, flow)
 
-  edge = Edge { flow, cost }
+  edge = Edge { flow, score }
   if target_side_node is some(node) and target_side_flow == flow {
     cut_source = @nodes[node].parent
     @rehang(target, node, source, edge)
     @let_sleep(cut_source)
-    (cut_source, node)
+    (@end_at(cut_source), @end_at(node))
   } else {
     cut_source = source_side_node else panic("every cycle has an edge that loses mass")
     cut_parent = @nodes[cut_source].parent
     @rehang(source, cut_source, target, edge)
     @let_sleep(cut_source)
-    (cut_source, cut_parent)
+    (@end_at(cut_source), @end_at(cut_parent))
   }
 }
 
@@ -203,8 +231,8 @@ fn Tree.refresh_subtree(edit self, top: Size) {
 
 // Works out a node's height and depth from its parent's.
 inline fn Tree.refresh(edit self, node: Size) {
-  (parent, cost) = (@nodes[node].parent, @nodes[node].edge.cost)
-  @heights[node] = @heights[parent] + if @is_source(node) { cost } else { -cost }
+  (parent, score) = (@nodes[node].parent, @nodes[node].edge.score)
+  @heights[node] = @heights[parent] + if @is_source(node) { score } else { -score }
   @nodes[node].depth = @nodes[parent].depth + 1
 }
 

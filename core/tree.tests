@@ -20,9 +20,10 @@ test "no pivot loses mass, or empties the edge above a target" (
   (supply, demand) = (a.map(mass => Mass(mass)), b.map(mass => Mass(mass)))
   var rng = random.new(seed), tree = Tree.new(supply, demand)
   for _ in 0..30 {
-    (source, target) = (rng.below(supply.size), supply.size + rng.below(demand.size))
+    (from, to) = (rng.below(supply.size), rng.below(demand.size))
+    (source, target) = (tree.node_of(:source(from)), tree.node_of(:target(to)))
     if tree.nodes[source].parent == target or tree.nodes[target].parent == source { continue }
-    tree.pivot(source, target, u64(rng.below(3)))
+    tree.pivot(from, to, u64(rng.below(3)))
     for node, mass in supply + demand {
       expect tree.carried_at(node) == mass
       expect tree.nodes[node].edge.flow >= if tree.is_source(node) { 0 } else { 1 }
@@ -33,11 +34,11 @@ test "no pivot loses mass, or empties the edge above a target" (
 test "the nodes around the end of a chain include a source that's asleep" {
   // The second source carries mass to both targets, and the first is asleep under the first.
   var tree = Tree.new([1, 3], [2, 1])
-  tree.pivot(0, 2, 0)
-  tree.pivot(1, 2, 0)
-  expect tree.pivot(1, 3, 0) == (4, 3)
+  tree.pivot(0, 0, 0)
+  tree.pivot(1, 0, 0)
+  expect tree.pivot(1, 1, 0) == (none, :target(1))
 
-  var visited = Set<Size>()
-  tree.visit_around(1, 8, node => visited.add(node))
-  expect visited == Set.of([0, 1, 2, 3])
+  var visited = Set<End>()
+  tree.visit_around(:source(1), 8, end => visited.add(end))
+  expect visited == Set.of([End.source(0), :source(1), :target(0), :target(1)])
 }
