@@ -8,8 +8,6 @@ part of simplex
 
 // A *lead* is a source or a target whose row or column of the table is waiting to be searched.
 type Chase {
-  rows: Size,
-  columns: Size,
   order: List<Size>,
   leads: Deque<End>,
   is_source_lead: List<Bool>,
@@ -24,10 +22,9 @@ const nodes_below = 8
 // After each pass, leads get as long as this many more would take, in case they're the slower way.
 const passes_for_leads = 4
 
-fn Chase.new(rows: Size, columns: Size) -> Chase {
+fn Chase.new(padded: Padded) -> Chase {
+  (rows, columns) = (padded.supply.size, padded.demand.size)
   Chase {
-    rows,
-    columns,
     order: List.filled_by(rows, from => from),
     leads: Deque(),
     is_source_lead: List.filled(rows, false),
@@ -45,26 +42,27 @@ fn Chase.is_lead(self, end: End) -> edit Bool {
 
 // Searches every row, and then follows the leads. Returns whether it made any pivot, so the method
 // still only ends when no move in the whole table saves anything.
-fn Chase.improve(edit self, problem: Problem, edit tree: Tree) -> Bool {
+fn Chase.improve(edit self, padded: Padded, edit tree: Tree) -> Bool {
   @rng.shuffle(edit @order)
   var has_pivoted = false
   for from in copy @order {
-    while @search_row(problem, edit tree, from) { has_pivoted = true }
+    while @search_row(padded, edit tree, from) { has_pivoted = true }
   }
 
   if not has_pivoted { return false }
 
-  var pairs_left = passes_for_leads * @rows * @columns
+  (rows, columns) = (padded.supply.size, padded.demand.size)
+  var pairs_left = passes_for_leads * rows * columns
   while pairs_left > 0 and @leads.pop_front() is some(lead) {
     @is_lead(lead) = false
     match lead {
       :source(from) => {
-        _ = @search_row(problem, edit tree, from)
-        pairs_left -= @columns
+        _ = @search_row(padded, edit tree, from)
+        pairs_left -= columns
       }
       :target(to) => {
-        @search_column(problem, edit tree, to)
-        pairs_left -= @rows
+        @search_column(padded, edit tree, to)
+        pairs_left -= rows
       }
     }
   }
@@ -73,41 +71,41 @@ fn Chase.improve(edit self, problem: Problem, edit tree: Tree) -> Bool {
 }
 
 // Makes the best pivot from a source, and returns whether it had one.
-fn Chase.search_row(edit self, problem: Problem, edit tree: Tree, from: Size) -> Bool {
+fn Chase.search_row(edit self, padded: Padded, edit tree: Tree, from: Size) -> Bool {
   (height, target_heights) = (tree.source_height(from), tree.target_heights())
   var best = Partner {}
   for to, target_height in target_heights {
     best.consider(
       to,
       height - target_height,
-      () => score_with_extras(problem, from, to),
+      () => padded.score(from, to),
       target => tree.flow_above(:target(target)),
     )
   }
 
   to = best.index else return false
-  @pivot(problem, edit tree, from, to)
+  @pivot(padded, edit tree, from, to)
   true
 }
 
 // Makes the best pivot to a target, if it has one.
-fn Chase.search_column(edit self, problem: Problem, edit tree: Tree, to: Size) {
+fn Chase.search_column(edit self, padded: Padded, edit tree: Tree, to: Size) {
   height = tree.target_heights()[to]
   var best = Partner {}
-  for from in 0..@rows {
+  for from in 0..padded.supply.size {
     best.consider(
       from,
       tree.source_height(from) - height,
-      () => score_with_extras(problem, from, to),
+      () => padded.score(from, to),
       source => tree.flow_above(:source(source)),
     )
   }
 
-  if best.index is some(from) { @pivot(problem, edit tree, from, to) }
+  if best.index is some(from) { @pivot(padded, edit tree, from, to) }
 }
 
-fn Chase.pivot(edit self, problem: Problem, edit tree: Tree, from: Size, to: Size) {
-  cut = tree.pivot(from, to, score_with_extras(problem, from, to))
+fn Chase.pivot(edit self, padded: Padded, edit tree: Tree, from: Size, to: Size) {
+  cut = tree.pivot(from, to, padded.score(from, to))
   ends: [End?; 4] = [:source(from), :target(to), cut.0, cut.1]
   for end in ends {
     tree.visit_around(end else continue, nodes_below, near => {

@@ -1,6 +1,6 @@
 // The network simplex method, which solves a transport problem with any costs.
 
-part chase, start
+part chase, padding, start
 
 import random
 import ./heights { Heights }
@@ -18,7 +18,6 @@ type Pivot { to: Size, height: i128 }
 // block is a short stretch of one row, and the next is in another row. The moves that save anything
 // are often all in a few rows, and a search by whole rows would be slow to get to those.
 type Scan {
-  columns: Size,
   heaviest: Size,         // The column of the target with the most mass.
   turns: List<Size>,      // The row that has each turn of a round.
   favorites: List<Size>,  // For each row, the column that was best on its last turn.
@@ -73,74 +72,47 @@ fn reversed(problem: Problem) -> Problem {
   Problem { supply: problem.demand, demand: problem.supply, required: problem.required, costs }
 }
 
-// The method needs all of the mass to move. So in a partial match, an extra source fills the room
-// that the targets have left over, and an extra target takes the mass that stays behind.
 fn optimize(problem: Problem) -> (List<IndexMove>, Heights) {
-  supply = with_extra(problem.supply, problem.demand.sum() - problem.required)
-  demand = with_extra(problem.demand, problem.supply.sum() - problem.required)
-  var tree = Tree.new(supply, demand)
-  if penalty_of(problem) is some(penalty) {
-    start_below(penalty, problem, supply, demand, edit tree)
-  }
+  padded = Padded.new(problem)
+  var tree = Tree.new(padded.supply, padded.demand)
+  if penalty_of(problem) is some(penalty) { start_below(penalty, padded, edit tree) }
 
-  var scan = Scan.new(problem, supply, demand), passes = 0
+  var scan = Scan.new(padded), passes = 0
   loop {
-    pivots = scan.improve(problem, edit tree)
+    pivots = scan.improve(padded, edit tree)
     if pivots == 0 { break }
     passes += 1
-    if passes >= passes_before_chase and pivots < supply.size {
-      var chase = Chase.new(supply.size, demand.size)
-      while chase.improve(problem, edit tree) {}
+    if passes >= passes_before_chase and pivots < padded.supply.size {
+      var chase = Chase.new(padded)
+      while chase.improve(padded, edit tree) {}
       break
     }
   }
 
-  var moves = tree.moves()
-  moves.retain(move => move.from < problem.supply.size and move.to < problem.demand.size)
-  heights = Heights {
-    from: List.filled_by(problem.supply.size, from => tree.source_height(from)),
-    to: tree.target_heights()[..problem.demand.size],
-  }
-
-  (moves, heights)
-}
-
-fn with_extra(masses: [Mass], extra: Int) -> List<Mass> {
-  if Mass.of(extra) is some(mass) { masses + [mass] } else { masses }
-}
-
-// Staying behind is free. Each unit that went from the extra source to the extra target would make
-// one more real unit move, so that has a cost, which is enough to keep it out of the cheapest plan.
-inline fn cost_with_extras(problem: Problem, from: Size, to: Size) -> u64 {
-  (is_real_source, is_real_target) = (from < problem.supply.size, to < problem.demand.size)
-  if is_real_source and is_real_target { return problem.cost(from, to) }
-  if is_real_source or is_real_target { 0 } else { 1 }
-}
-
-inline fn score_with_extras(problem: Problem, from: Size, to: Size) -> i128 {
-  score(cost_with_extras(problem, from, to), cost_weight)
+  padded.read_answer(tree)
 }
 
 // A heavy source needs an edge to many targets, so it gets extra turns in proportion to its mass.
-fn Scan.new(problem: Problem, supply: [Mass], demand: [Mass]) -> Scan {
+fn Scan.new(padded: Padded) -> Scan {
+  Padded { supply, demand, .. } = padded
   total = supply.sum(mass => i128(mass))
   var turns = List<Size>()
   for from, mass in supply {
     turns.grow_by(Size(1 + i128(mass) * supply.size / total), from)
   }
 
-  favorites = List.filled_by(supply.size, from => cheapest_target(problem, from))
+  favorites = List.filled_by(supply.size, from => cheapest_target(padded, from))
   heaviest = demand.find_max_by(mass => mass) else 0  // With no targets, nothing is scanned.
 
   // The seed is fixed, so that the same problem always gets the same plan.
-  Scan { columns: demand.size, heaviest, turns, favorites, rng: random.new(1) }
+  Scan { heaviest, turns, favorites, rng: random.new(1) }
 }
 
 // The extra target is free for every real source, so it's left out unless there's no other.
-fn cheapest_target(problem: Problem, from: Size) -> Size {
+fn cheapest_target(padded: Padded, from: Size) -> Size {
   var cheapest: Size = 0, least = u64.max_value()
-  for to in 0..problem.demand.size {
-    cost = cost_with_extras(problem, from, to)
+  for to in 0..padded.real.demand.size {
+    cost = padded.cost(from, to)
     if cost < least { (cheapest, least) = (to, cost) }
   }
 
@@ -149,20 +121,20 @@ fn cheapest_target(problem: Problem, from: Size) -> Size {
 
 // Goes through the whole table, and makes the best pivot of each block that has one. That takes
 // more pivots than finding the best of all would, but far less time. Returns how many it made.
-fn Scan.improve(edit self, problem: Problem, edit tree: Tree) -> Int {
+fn Scan.improve(edit self, padded: Padded, edit tree: Tree) -> Int {
   // In any fixed order, pass after pass can make the same few pivots and move almost nothing.
   @rng.shuffle(edit @turns)
 
   // Each round takes every turn one block further along its row.
-  rounds = @columns.ceil_div(block_size)
+  rounds = padded.demand.size.ceil_div(block_size)
   var pivots = 0
   for round in 0..rounds {
     for turn, from in @turns {
       start = (turn + round) % rounds * block_size
-      Pivot { to, height } = @best_in_block(problem, tree, from, start)
+      Pivot { to, height } = @best_in_block(padded, tree, from, start)
       @favorites[from] = to
       if height < tree.source_height(from) {
-        tree.pivot(from, to, score_with_extras(problem, from, to))
+        tree.pivot(from, to, padded.score(from, to))
         pivots += 1
       }
     }
@@ -175,23 +147,23 @@ fn Scan.improve(edit self, problem: Problem, edit tree: Tree) -> Int {
 // so it's often the next that does, and the heaviest target needs an edge from many sources. The
 // edge to the source's parent is passed over, because it always saves 0 and would stay the
 // favorite.
-inline fn Scan.best_in_block(self, problem: Problem, tree: Tree, from: Size, start: Size) -> Pivot {
+inline fn Scan.best_in_block(self, padded: Padded, tree: Tree, from: Size, start: Size) -> Pivot {
   target_heights = tree.target_heights()
   (favorite, parent) = (@favorites[from], tree.parent_target(from))
   var best = Pivot { to: favorite, height: i128.max_value() }
   for to in [favorite, @heaviest] {
-    best.consider(to, target_heights[to] + score_with_extras(problem, from, to), parent)
+    best.consider(to, target_heights[to] + padded.score(from, to), parent)
   }
 
   // Most of the time goes here, so a block that's all in one row of a table reads it directly.
-  end = min(start + block_size, @columns)
-  if problem.costs is :by_table(rows) and rows.get(from) is some(row) and end <= row.size {
+  end = min(start + block_size, padded.demand.size)
+  if padded.real.costs is :by_table(rows) and rows.get(from) is some(row) and end <= row.size {
     for to in start..end {
       best.consider(to, target_heights[to] + score(row[to], cost_weight), parent)
     }
   } else {
     for to in start..end {
-      best.consider(to, target_heights[to] + score_with_extras(problem, from, to), parent)
+      best.consider(to, target_heights[to] + padded.score(from, to), parent)
     }
   }
 

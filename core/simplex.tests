@@ -20,7 +20,8 @@ test "the start finds the only way around a penalty, however the bins are listed
   rng.shuffle(edit ranks)
   rows = ranks.map(from => ranks.map(to => u64(if to <= from { rng.below(9) } else { 100 })))
   var tree = Tree.new(masses, masses)
-  start_below(100, with_costs(rows, masses), masses, masses, edit tree)
+  problem = with_costs(rows, masses)
+  start_below(100, Padded.new(problem), edit tree)
 
   expect tree.moves().sorted_by(move => move.from)
     == List.filled_by(masses.size, at => IndexMove { from: at, to: at, mass: masses[at] })
@@ -32,8 +33,9 @@ test "a chase alone finds a plan that's as good as any" (seed: u64, unit: u32) {
   masses = List.filled_by(1 + rng.below(20), _ => Mass(1 + rng.below(1 << rng.below(6))))
   rows = masses.map(_ => masses.map(_ => (u64(unit) << 30) * u64(rng.below(4))))
   problem = with_costs(rows, masses)
-  var tree = Tree.new(masses, masses), chase = Chase.new(masses.size, masses.size)
-  while chase.improve(problem, edit tree) {}
+  padded = Padded.new(problem)
+  var tree = Tree.new(masses, masses), chase = Chase.new(padded)
+  while chase.improve(padded, edit tree) {}
 
   (moves, best) = (tree.moves(), solve(problem))
   expect problem.checked_work(moves) == best.distance

@@ -20,11 +20,12 @@ fn penalty_of(problem: Problem) -> u64? {
 
 // Fills a new tree's targets, as far as it can by moves that cost less than the penalty. A bin's
 // *choices* are its moves of that kind to the bins that aren't finished yet.
-fn start_below(penalty: u64, problem: Problem, supply: [Mass], demand: [Mass], edit tree: Tree) {
+fn start_below(penalty: u64, padded: Padded, edit tree: Tree) {
+  Padded { supply, demand, .. } = padded
   var source_choices = List.filled(supply.size, 0), target_choices = List.filled(demand.size, 0)
   for from in 0..supply.size {
     for to in 0..demand.size {
-      if cost_with_extras(problem, from, to) < penalty {
+      if padded.cost(from, to) < penalty {
         source_choices[from] += 1
         target_choices[to] += 1
       }
@@ -37,7 +38,7 @@ fn start_below(penalty: u64, problem: Problem, supply: [Mass], demand: [Mass], e
     to = waiting.swap_remove(at)
     var sources = List<Size>()
     for from, mass in left {
-      if mass > 0 and cost_with_extras(problem, from, to) < penalty {
+      if mass > 0 and padded.cost(from, to) < penalty {
         sources.push(from)
         source_choices[from] -= 1
       }
@@ -48,11 +49,11 @@ fn start_below(penalty: u64, problem: Problem, supply: [Mass], demand: [Mass], e
     for from in sources {
       // Both bins still hang from the root, so the pivot moves just this much.
       mass = min(room, left[from])
-      tree.pivot(from, to, score_with_extras(problem, from, to))
+      tree.pivot(from, to, padded.score(from, to))
       (room, left[from]) = (room - mass, left[from] - mass)
       if left[from] == 0 {
         for other in waiting {
-          if cost_with_extras(problem, from, other) < penalty { target_choices[other] -= 1 }
+          if padded.cost(from, other) < penalty { target_choices[other] -= 1 }
         }
       }
 
