@@ -22,6 +22,12 @@ const nodes_below = 8
 // After each pass, leads get as long as this many more would take, in case they're the slower way.
 const passes_for_leads = 4
 
+// Pivots until no move saves anything.
+fn chase_pivots(padded: Padded, edit tree: Tree) {
+  var chase = Chase.new(padded)
+  while chase.improve(padded, edit tree) {}
+}
+
 fn Chase.new(padded: Padded) -> Chase {
   (rows, columns) = (padded.supply.size, padded.demand.size)
   Chase {

@@ -1,6 +1,17 @@
 // The network simplex method, which solves a transport problem with any costs.
+//
+// It keeps a plan as a tree of moves (tree.stet), which gives each bin a height. A move that drops
+// further than its score would save something, and a *pivot* swaps such a move into the tree. When
+// none is left, the plan is the best. The moves form a table, with a row for each source and a
+// column for each target. `optimize` goes through these stages:
+//
+// 1. Pad the problem, so that all of its mass moves (padding.stet).
+// 2. Pick a first plan (start.stet).
+// 3. Scan the whole table for pivots, which is enough for most problems (scan.stet).
+// 4. If pivots have become scarce, chase each from the last one (chase.stet).
+// 5. Read the answer off the tree, without the padding (padding.stet).
 
-part chase, padding, start
+part chase, padding, scan, start
 
 import random
 import ./heights { Heights }
@@ -9,27 +20,6 @@ import ./problem { Costs, IndexMove, Problem, score }
 import ./staying { TieBreak }
 import ./track { Track }
 import ./tree { End, Tree }
-
-// A move that isn't in the tree, and the height that it would give its source. Each unit saves as
-// much as that's below the source's height now.
-type Pivot { to: Size, height: i128 }
-
-// The search for pivots goes through the table of all sources and targets, a block at a time. A
-// block is a short stretch of one row, and the next is in another row. The moves that save anything
-// are often all in a few rows, and a search by whole rows would be slow to get to those.
-type Scan {
-  heaviest: Size,         // The column of the target with the most mass.
-  turns: List<Size>,      // The row that has each turn of a round.
-  favorites: List<Size>,  // For each row, the column that was best on its last turn.
-  rng: random.Rng,
-}
-
-// Shorter blocks give poorer pivots, and longer ones take more time to find each.
-const block_size = 64
-
-// Most problems are solved in this many passes. One that isn't may need hundreds more, so a Chase
-// takes over once they make fewer pivots than there are rows.
-const passes_before_chase = 10
 
 // The method finds the plan with the lowest score. A cycle of moves only passes each target once,
 // so with a weight far above their number, no gain in what stays can make up for more work.
@@ -51,6 +41,13 @@ pub fn propose(problem: Problem) -> (List<IndexMove>, Heights, TieBreak) {
   )
 }
 
+fn optimize(problem: Problem) -> (List<IndexMove>, Heights) {
+  padded = Padded.new(problem)
+  var tree = starting_tree(padded)
+  if scan_for_pivots(padded, edit tree) is :scarce { chase_pivots(padded, edit tree) }
+  padded.read_answer(tree)
+}
+
 // A height in the tree adds up the scores along a path, and rounding leaves just their costs.
 fn in_costs(height: i128) -> i128 { (height + cost_weight / 2).floor_div(cost_weight) }
 
@@ -70,106 +67,4 @@ fn reversed(problem: Problem) -> Problem {
   }
 
   Problem { supply: problem.demand, demand: problem.supply, required: problem.required, costs }
-}
-
-fn optimize(problem: Problem) -> (List<IndexMove>, Heights) {
-  padded = Padded.new(problem)
-  var tree = Tree.new(padded.supply, padded.demand)
-  if penalty_of(problem) is some(penalty) { start_below(penalty, padded, edit tree) }
-
-  var scan = Scan.new(padded), passes = 0
-  loop {
-    pivots = scan.improve(padded, edit tree)
-    if pivots == 0 { break }
-    passes += 1
-    if passes >= passes_before_chase and pivots < padded.supply.size {
-      var chase = Chase.new(padded)
-      while chase.improve(padded, edit tree) {}
-      break
-    }
-  }
-
-  padded.read_answer(tree)
-}
-
-// A heavy source needs an edge to many targets, so it gets extra turns in proportion to its mass.
-fn Scan.new(padded: Padded) -> Scan {
-  Padded { supply, demand, .. } = padded
-  total = supply.sum(mass => i128(mass))
-  var turns = List<Size>()
-  for from, mass in supply {
-    turns.grow_by(Size(1 + i128(mass) * supply.size / total), from)
-  }
-
-  favorites = List.filled_by(supply.size, from => cheapest_target(padded, from))
-  heaviest = demand.find_max_by(mass => mass) else 0  // With no targets, nothing is scanned.
-
-  // The seed is fixed, so that the same problem always gets the same plan.
-  Scan { heaviest, turns, favorites, rng: random.new(1) }
-}
-
-// The extra target is free for every real source, so it's left out unless there's no other.
-fn cheapest_target(padded: Padded, from: Size) -> Size {
-  var cheapest: Size = 0, least = u64.max_value()
-  for to in 0..padded.real.demand.size {
-    cost = padded.cost(from, to)
-    if cost < least { (cheapest, least) = (to, cost) }
-  }
-
-  cheapest
-}
-
-// Goes through the whole table, and makes the best pivot of each block that has one. That takes
-// more pivots than finding the best of all would, but far less time. Returns how many it made.
-fn Scan.improve(edit self, padded: Padded, edit tree: Tree) -> Int {
-  // In any fixed order, pass after pass can make the same few pivots and move almost nothing.
-  @rng.shuffle(edit @turns)
-
-  // Each round takes every turn one block further along its row.
-  rounds = padded.demand.size.ceil_div(block_size)
-  var pivots = 0
-  for round in 0..rounds {
-    for turn, from in @turns {
-      start = (turn + round) % rounds * block_size
-      Pivot { to, height } = @best_in_block(padded, tree, from, start)
-      @favorites[from] = to
-      if height < tree.source_height(from) {
-        tree.pivot(from, to, padded.score(from, to))
-        pivots += 1
-      }
-    }
-  }
-
-  pivots
-}
-
-// Two more columns are tried with each block. The row's favorite came nearest to saving something,
-// so it's often the next that does, and the heaviest target needs an edge from many sources. The
-// edge to the source's parent is passed over, because it always saves 0 and would stay the
-// favorite.
-inline fn Scan.best_in_block(self, padded: Padded, tree: Tree, from: Size, start: Size) -> Pivot {
-  target_heights = tree.target_heights()
-  (favorite, parent) = (@favorites[from], tree.parent_target(from))
-  var best = Pivot { to: favorite, height: i128.max_value() }
-  for to in [favorite, @heaviest] {
-    best.consider(to, target_heights[to] + padded.score(from, to), parent)
-  }
-
-  // Most of the time goes here, so a block that's all in one row of a table reads it directly.
-  end = min(start + block_size, padded.demand.size)
-  if padded.real.costs is :by_table(rows) and rows.get(from) is some(row) and end <= row.size {
-    for to in start..end {
-      best.consider(to, target_heights[to] + score(row[to], cost_weight), parent)
-    }
-  } else {
-    for to in start..end {
-      best.consider(to, target_heights[to] + padded.score(from, to), parent)
-    }
-  }
-
-  best
-}
-
-inline fn Pivot.consider(edit self, to: Size, height: i128, parent: Size?) {
-  if height < @height and to != parent { (@to, @height) = (to, height) }
 }

@@ -33,9 +33,8 @@ test "a chase alone finds a plan that's as good as any" (seed: u64, unit: u32) {
   masses = List.filled_by(1 + rng.below(20), _ => Mass(1 + rng.below(1 << rng.below(6))))
   rows = masses.map(_ => masses.map(_ => (u64(unit) << 30) * u64(rng.below(4))))
   problem = with_costs(rows, masses)
-  padded = Padded.new(problem)
-  var tree = Tree.new(masses, masses), chase = Chase.new(padded)
-  while chase.improve(padded, edit tree) {}
+  var tree = Tree.new(masses, masses)
+  chase_pivots(Padded.new(problem), edit tree)
 
   (moves, best) = (tree.moves(), solve(problem))
   expect problem.checked_work(moves) == best.distance

@@ -1,19 +1,33 @@
-// A first plan, for a table in which many moves pay a penalty.
+// The first plan, which sends everything through the tree's root unless many moves pay a penalty.
 //
-// The work is then mostly in fitting the mass into the other moves. From a poor start, pivots can
-// take hundreds of thousands of small steps to do that. Serving the bins with the fewest choices
-// first does it at once. It's only a start, so the distance doesn't depend on it.
+// If they do, the work is mostly in fitting the mass into the other moves. From a poor start,
+// pivots can take hundreds of thousands of small steps to do that. Serving the bins with the fewest
+// choices first does it at once. It's only a start, so the distance doesn't depend on it.
 
 part of simplex
 
-// Returns the cost from which moves count as penalized, if the costs have a step in them: an eighth
-// or more are near the highest, and all of the others are under half of it.
+fn starting_tree(padded: Padded) -> Tree {
+  var tree = Tree.new(padded.supply, padded.demand)
+  if penalty_of(padded.real) is some(penalty) { start_below(penalty, padded, edit tree) }
+  tree
+}
+
+// Returns the cost from which moves count as penalized, if the costs have a step in them. The three
+// fractions are rules of thumb. Changing one can change the time, and which of several equally good
+// plans is returned.
 fn penalty_of(problem: Problem) -> u64? {
   :by_table(rows) = problem.costs else return none
   highest = try rows.filter_map(row => row.max()).max()
-  (half, penalty) = (highest - highest / 2, highest - highest / 4)
+
+  // A penalty may be added to an ordinary cost, so any within a quarter of the highest counts.
+  penalty = highest - highest / 4
+
+  // Costs that rise smoothly get there too, but they pass through the quarter below on the way. A
+  // step leaves that empty, with every other cost under half of the highest.
+  half = highest - highest / 2
   if rows.any(row => row.any(cost => half <= cost < penalty)) { return none }
 
+  // If under an eighth of the moves pay it, the rest leave so much choice that it's easy to avoid.
   penalized = rows.sum(row => row.count(cost => cost >= penalty))
   if 8 * penalized >= rows.size * problem.demand.size { penalty } else { none }
 }
