@@ -7,8 +7,10 @@ import ./core/comparison { can_compare, is_true_reason, problem_of }
 import ./core/fraction
 import ./core/heights { is_lower_bound }
 import ./core/histogram
+import ./core/order { all_precede, is_in_order, is_listed, is_within }
 import ./core/plans { follows_listings, plan_of }
-import ./core/ranking { all_precede, is_in_order, is_listed, is_within, rank }
+import ./core/ranking { rank }
+import ./core/results
 import ./core/shape { can_compare_shapes, in_common_units, is_common_total, is_first_reason }
 import ./core/solver { solve }
 import ./core/staying { is_most_in_place }
@@ -23,14 +25,14 @@ pub type Amount = comparison.Amount
 pub type CompareError = comparison.CompareError
 pub type Move<Bin> = plans.Move<Bin>
 pub type Plan<Bin> = plans.Plan<Bin>
-pub type Neighbor<Bin> = ranking.Neighbor<Bin>
-pub type Ranking<Bin> = ranking.Ranking<Bin>
+pub type Neighbor<Bin> = results.Neighbor<Bin>
+pub type Ranking<Bin> = results.Ranking<Bin>
 pub type Fraction = fraction.Fraction
 pub type Denominator = fraction.Denominator
 pub type ShapeError = shape.ShapeError
 pub type ShapePlan<Bin> = plans.ShapePlan<Bin>
-pub type ShapeNeighbor<Bin> = ranking.ShapeNeighbor<Bin>
-pub type ShapeRanking<Bin> = ranking.ShapeRanking<Bin>
+pub type ShapeNeighbor<Bin> = results.ShapeNeighbor<Bin>
+pub type ShapeRanking<Bin> = results.ShapeRanking<Bin>
 
 // The first candidate that can't be compared with the query, and why.
 pub data CandidateError { index: Size, reason: CompareError }

@@ -1,54 +1,7 @@
 // Finds the nearest candidates, and solves as few of the others as their bounds allow.
 
-import ./fraction { Fraction }
-import ./plans { Plan, ShapePlan }
+import ./order { Ranked, all_precede, is_in_order, is_listed, is_within }
 import ./shortlist { Shortlist }
-
-// A candidate, by its index in the collection, and the plan that moves the query onto it.
-pub data Neighbor<Bin> { index: Size, plan: Plan<Bin> }
-
-// The neighbors, nearest first, and the number of candidates that a bound alone ruled out.
-pub data Ranking<Bin> { neighbors: List<Neighbor<Bin>>, skipped: Size }
-
-// The same two, for a search by shape.
-pub data ShapeNeighbor<Bin> { index: Size, plan: ShapePlan<Bin> }
-pub data ShapeRanking<Bin> { neighbors: List<ShapeNeighbor<Bin>>, skipped: Size }
-
-// A neighbor of any kind, whose distance may be a whole number or a fraction.
-pub trait Ranked: Owned + Copy {
-  type Distance: Ordered + Plain
-  candidate(self) -> Size
-  distance(self) -> Self.Distance
-}
-
-// The searches' claims read a neighbor through these, so each one claims which field it gives.
-pub Neighbor<Bin: Owned + Copy> is Ranked {
-  fn candidate(self) -> Size {
-    claim result == @index
-
-    @index
-  }
-
-  fn distance(self) -> i128 {
-    claim result == @plan.distance
-
-    @plan.distance
-  }
-}
-
-pub ShapeNeighbor<Bin: Owned + Copy> is Ranked {
-  fn candidate(self) -> Size {
-    claim result == @index
-
-    @index
-  }
-
-  fn distance(self) -> Fraction {
-    claim result == @plan.distance
-
-    @plan.distance
-  }
-}
 
 // A candidate that hasn't been planned.
 type Entry<Found: Ranked> { bound: Found.Distance, index: Size }
@@ -140,32 +93,6 @@ pub fn rank<Found: Ranked>(
 
 fn comes_first<Found: Ranked>(a: Entry<Found>, b: Entry<Found>) -> Bool {
   a.bound < b.bound or (a.bound == b.bound and a.index < b.index)
-}
-
-// Each of the neighbors is nearer than this candidate, or is as near and has a lower index.
-pub spec fn all_precede<Found: Ranked>(
-  neighbors: [Found],
-  distance: Found.Distance,
-  index: Int,
-) -> Bool {
-  every neighbor in neighbors {
-    neighbor.distance() < distance
-      or (neighbor.distance() == distance and neighbor.candidate() < index)
-  }
-}
-
-pub spec fn is_in_order<Found: Ranked>(neighbors: [Found]) -> Bool {
-  every at, neighbor in neighbors {
-    all_precede(neighbors[..at], neighbor.distance(), neighbor.candidate())
-  }
-}
-
-pub spec fn is_listed<Found: Ranked>(neighbors: [Found], index: Int) -> Bool {
-  any neighbor in neighbors { neighbor.candidate() == index }
-}
-
-pub spec fn is_within<Distance: Ordered + Plain>(distance: Distance, limit: Distance?) -> Bool {
-  if limit is some(farthest) { distance <= farthest } else { true }
 }
 
 spec fn is_waiting<Found: Ranked>(entries: [Entry<Found>], index: Int) -> Bool {

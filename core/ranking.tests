@@ -1,3 +1,6 @@
+import ./plans { Plan }
+import ./results { Neighbor, Ranking }
+
 type Small = Int where 0 <= it <= 3
 
 // Each candidate is a bound, and how far its distance is above that.

@@ -1,6 +1,6 @@
 // The best few of the neighbors that a search has planned so far.
 
-import ./ranking { Ranked, all_precede, is_in_order, is_listed }
+import ./order { Ranked, all_precede, is_in_order, is_listed }
 
 // The top of the heap is the neighbor that ranks last.
 pub type Shortlist<Found: Ranked> { pub readonly capacity: Size, heap: Heap<Found> }
