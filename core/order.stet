@@ -7,6 +7,22 @@ pub trait Ranked: Owned + Copy {
   distance(self) -> Self.Distance
 }
 
+// Whether the first candidate ranks ahead of the second.
+pub inline fn precedes<Distance: Ordered + Plain>(
+  distance: Distance,
+  index: Size,
+  other_distance: Distance,
+  other_index: Size,
+) -> Bool {
+  distance < other_distance or (distance == other_distance and index < other_index)
+}
+
+pub inline fn is_beyond<Distance: Ordered + Plain>(distance: Distance, limit: Distance?) -> Bool {
+  limit is some(farthest) and distance > farthest
+}
+
+// The rest is what the claims say. It doesn't call those two, or a slip in them would be proved.
+
 // Each of the neighbors is nearer than this candidate, or is as near and has a lower index.
 pub spec fn all_precede<Found: Ranked>(
   neighbors: [Found],

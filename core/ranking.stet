@@ -1,6 +1,6 @@
 // Finds the nearest candidates, and solves as few of the others as their bounds allow.
 
-import ./order { Ranked, all_precede, is_in_order, is_listed, is_within }
+import ./order { Ranked, all_precede, is_beyond, is_in_order, is_listed, is_within, precedes }
 import ./shortlist { Shortlist }
 
 // A candidate that hasn't been planned.
@@ -78,13 +78,13 @@ pub fn rank<Found: Ranked>(
     Entry { bound, index } = next
     spec waiting = queue.items()
     proof heap_root_is_minimum(waiting, comes_first)
-    if limit is some(farthest) and bound > farthest { break }
+    if is_beyond(bound, limit) { break }
     if not best.has_room_for(bound, index) { break }
 
     queue.pop(comes_first)
     proof one_entry_less(waiting, queue.items())
     found = neighbor_at(index)
-    if limit is some(farthest) and found.distance() > farthest { continue }
+    if is_beyond(found.distance(), limit) { continue }
     best.offer(found)
   }
 
@@ -92,7 +92,7 @@ pub fn rank<Found: Ranked>(
 }
 
 fn comes_first<Found: Ranked>(a: Entry<Found>, b: Entry<Found>) -> Bool {
-  a.bound < b.bound or (a.bound == b.bound and a.index < b.index)
+  precedes(a.bound, a.index, b.bound, b.index)
 }
 
 spec fn is_waiting<Found: Ranked>(entries: [Entry<Found>], index: Int) -> Bool {

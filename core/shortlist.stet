@@ -1,6 +1,6 @@
 // The best few of the neighbors that a search has planned so far.
 
-import ./order { Ranked, all_precede, is_in_order, is_listed }
+import ./order { Ranked, all_precede, is_in_order, is_listed, precedes }
 
 // The top of the heap is the neighbor that ranks last.
 pub type Shortlist<Found: Ranked> { pub readonly capacity: Size, heap: Heap<Found> }
@@ -25,7 +25,8 @@ pub fn Shortlist.has_room_for(self, distance: Found.Distance, index: Size) -> Bo
 
   // A candidate that's behind the top of the heap is behind all of it.
   proof heap_root_is_minimum(@heap.items(), ranks_behind)
-  @heap.size < @capacity or (@heap.peek() is some(last) and is_behind(last, distance, index))
+  @heap.size < @capacity
+    or (@heap.peek() is some(last) and precedes(distance, index, last.distance(), last.candidate()))
 }
 
 // Adds a neighbor, and then drops the last if there are too many.
@@ -71,10 +72,5 @@ pub fn Shortlist.into_sorted(take self) -> List<Found> {
 }
 
 fn ranks_behind<Found: Ranked>(a: Found, b: Found) -> Bool {
-  is_behind(a, b.distance(), b.candidate())
-}
-
-fn is_behind<Found: Ranked>(neighbor: Found, distance: Found.Distance, index: Size) -> Bool {
-  distance < neighbor.distance()
-    or (distance == neighbor.distance() and index < neighbor.candidate())
+  precedes(b.distance(), b.candidate(), a.distance(), a.candidate())
 }
