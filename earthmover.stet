@@ -213,21 +213,11 @@ pub fn nearest<Bin: Owned + Copy>(
     }
   }
 
-  var lower_bounds = List<i128>()
-  for index, candidate in candidates {
-    invariant lower_bounds.size == index
-    invariant every done in 0..index {
-      if plan(query, candidates[done], ground, amount) returns found {
-        lower_bounds[done] <= found.distance
-      }
-    }
-
-    bound = lower_bound(query, candidate, ground, amount) catch reason {
+  lower_bounds = List.filled_by(candidates.size, index => {
+    lower_bound(query, candidates[index], ground, amount) catch reason {
       fail CandidateError { index, reason }
     }
-
-    lower_bounds.push(bound)
-  }
+  })
 
   (neighbors, skipped) = rank(lower_bounds, count, index => Neighbor<Bin> {
     index,
@@ -375,20 +365,17 @@ pub fn nearest_by_shape<Bin: Owned + Copy>(
     }
   }
 
-  var lower_bounds = List<Fraction>()
-  for index, candidate in candidates {
-    invariant lower_bounds.size == index
-    invariant every done in 0..index {
-      if plan_by_shape(query, candidates[done], ground, share) returns found {
-        lower_bounds[done] <= found.distance
-      }
-    }
-
-    bound = lower_bound_by_shape(query, candidate, ground, share) catch reason {
+  lower_bounds = List.filled_by(candidates.size, index => {
+    lower_bound_by_shape(query, candidates[index], ground, share) catch reason {
       fail ShapeCandidateError { index, reason }
     }
+  })
 
-    lower_bounds.push(bound)
+  // The prover is slow to find this by itself, and a caller's release may have to wait for it.
+  prove every index, bound in lower_bounds {
+    if plan_by_shape(query, candidates[index], ground, share) returns found {
+      bound <= found.distance
+    }
   }
 
   (neighbors, skipped) = rank(
