@@ -109,3 +109,16 @@ pub proof fn common_multiples(a: Whole, b: Whole, total: Int) {
   factor_cancels(b, a, total)
   factor_cancels(a.gcd(b), least, total)
 }
+
+// A whole part of a total can be worked out by dividing first, which keeps the numbers small.
+pub proof fn dividing_first_is_exact(mass: Int, whole: Int, total: Int) {
+  require 0 < whole <= Int.max_value(), 0 < total <= Int.max_value(), divides(whole, mass * total)
+
+  spec common = total.gcd(whole)
+
+  claim mass / (whole / common) * (total / common) * whole == mass * total
+
+  multiple_is_divided(whole, mass, whole * mass)
+  gcd_scales(total, whole, mass, whole)
+  factor_cancels(common, whole / common, mass)
+}
