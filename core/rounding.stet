@@ -2,9 +2,11 @@
 
 part of histogram
 
-// Returns the same shape with another total, for comparing histograms of different sizes. A bin's
-// listings are added up, and that mass is rounded up or down from its exact share, so a very light
-// bin may become empty. A bin has to be a Key, so that its repeats can be found quickly.
+// Returns nearly the same shape with another total, such as 100 for whole percentages. To compare
+// histograms of different sizes, use `plan_by_shape` or `nearest_by_shape`, which round nothing.
+//
+// A bin's listings are added up, and that mass is rounded up or down from its exact share, so a
+// very light bin may become empty. A bin has to be a Key, so that its repeats can be found quickly.
 pub fn Histogram.scaled_and_rounded<Bin: Owned + Copy + Key>(self, total: Int) -> Histogram<Bin>
     fails HistogramError {
   require total >= 0

@@ -5,7 +5,8 @@ import earthmover { Histogram, circle, nearest, plan }
 data Shop { name: Text, visits_by_hour: List<(Int, Int)> }
 data Place { name: Text, x: Int, y: Int }
 
-// The shops differ in size, so they're compared by percentages.
+// The moves are printed as whole percentages, so each shop is rounded to a total of 100. Shops of
+// different sizes don't need that to be compared, since `nearest_by_shape` does it exactly.
 fn busy_hours(visits_by_hour: [(Int, Int)]) -> Histogram<Int> {
   Histogram.of(visits_by_hour).scaled_and_rounded(100)
 }
