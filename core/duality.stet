@@ -63,10 +63,7 @@ pub proof fn discounts_are_limited(
 ) {
   require discounts.size == masses.size, discounts.all(each => each >= 0)
   require every move in moves { 0 <= bin_of(move) < masses.size }
-  require every bin in 0..masses.size {
-    moves.sum(move => if bin_of(move) == bin { move.mass } else { 0 }) <= masses[bin]
-  }
-
+  require every bin in 0..masses.size { used_at(moves, bin_of, bin) <= masses[bin] }
   claim moves.sum(move => move.mass * discounts[bin_of(move)]) <= weighted(discounts, masses)
 
   prove every n in 0..=masses.size {
@@ -91,7 +88,7 @@ proof fn one_more_bin(
     0
   })
     == moves.sum(move => if bin_of(move) < bin { move.mass * discounts[bin_of(move)] } else { 0 })
-      + discounts[bin] * moves.sum(move => if bin_of(move) == bin { move.mass } else { 0 })
+      + discounts[bin] * used_at(moves, bin_of, bin)
 
   if not moves.is_empty() {
     one_more_bin(moves[..moves.size - 1], bin_of, discounts, bin)

@@ -2,10 +2,6 @@
 
 part of staying
 
-spec fn used_at(moves: [IndexMove], bin_of: fn(IndexMove) -> Int, bin: Int) -> Int {
-  moves.sum(move => if bin_of(move) == bin { move.mass } else { 0 })
-}
-
 spec fn is_lowest_first(
   moves: [IndexMove],
   bin_of: fn(IndexMove) -> Int,

@@ -7,7 +7,7 @@
 part duality
 
 import ./histogram { Mass }
-import ./problem { IndexMove, Problem }
+import ./problem { IndexMove, Problem, used_at }
 import ./track { Stop }
 
 // A height for each source, and one for each target.

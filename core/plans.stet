@@ -3,7 +3,7 @@
 import ./fraction { Fraction }
 import ./heights { discounts_are_limited }
 import ./histogram { Histogram, Mass }
-import ./problem { IndexMove, Problem, is_in_listing_order }
+import ./problem { IndexMove, Problem, is_in_listing_order, used_at }
 import ./solver { Solution }
 
 // `work` is the mass times the cost of moving one unit between the two bins.
@@ -89,20 +89,21 @@ pub spec fn Plan.mass_in_place(self) -> Int {
   @moves.sum(move => if move.work == 0 { move.mass } else { 0 })
 }
 
-pub spec fn Plan.taken_from(self, bin: Bin) -> Int {
-  @moves.sum(move => if identical(move.from, bin) { move.mass } else { 0 })
-}
+pub spec fn Plan.taken_from(self, bin: Bin) -> Int { used_at_bin(@moves, move => move.from, bin) }
 
-pub spec fn Plan.brought_to(self, bin: Bin) -> Int {
-  @moves.sum(move => if identical(move.to, bin) { move.mass } else { 0 })
-}
+pub spec fn Plan.brought_to(self, bin: Bin) -> Int { used_at_bin(@moves, move => move.to, bin) }
 
 pub spec fn ShapePlan.taken_from(self, bin: Bin) -> Int {
-  @moves.sum(move => if identical(move.from, bin) { move.mass } else { 0 })
+  used_at_bin(@moves, move => move.from, bin)
 }
 
 pub spec fn ShapePlan.brought_to(self, bin: Bin) -> Int {
-  @moves.sum(move => if identical(move.to, bin) { move.mass } else { 0 })
+  used_at_bin(@moves, move => move.to, bin)
+}
+
+// Like `used_at`, but for the caller's own bins, so it adds up all of a bin's listings.
+spec fn used_at_bin<Bin>(moves: [Move<Bin>], bin_of: fn(Move<Bin>) -> Bin, bin: Bin) -> Int {
+  moves.sum(move => if identical(bin_of(move), bin) { move.mass } else { 0 })
 }
 
 // A bin may be listed more than once. Moves that stay within each listing stay within their total.
@@ -114,8 +115,7 @@ proof fn listings_add_up<Bin: Owned + Copy>(
 ) {
   require every move in moves { 0 <= index_of(move) < histogram.bins.size }
   require every index in 0..histogram.masses.size {
-    moves.sum(move => if index_of(move) == index { move.mass } else { 0 })
-      <= histogram.masses[index]
+    used_at(moves, index_of, index) <= histogram.masses[index]
   }
 
   claim moves.sum(move => if identical(histogram.bins[index_of(move)], bin) {

@@ -62,11 +62,12 @@ pub fn Problem.checked_work(self, moves: [IndexMove]) -> i128? {
   var moved = 0, work: i128 = 0
   for at, move in moves {
     invariant every from in 0..taken.size {
-      taken[from] == taken_from(moves[..at], from) and 0 <= taken[from] <= @supply[from]
+      taken[from] == used_at(moves[..at], each => each.from, from)
+        and 0 <= taken[from] <= @supply[from]
     }
 
     invariant every to in 0..brought.size {
-      brought[to] == brought_to(moves[..at], to) and 0 <= brought[to] <= @demand[to]
+      brought[to] == used_at(moves[..at], each => each.to, to) and 0 <= brought[to] <= @demand[to]
     }
 
     invariant moved == moves[..at].sum(done => done.mass) and 0 <= moved <= @required
@@ -88,8 +89,8 @@ pub fn Problem.checked_work(self, moves: [IndexMove]) -> i128? {
 pub spec fn Problem.allows(self, moves: [IndexMove]) -> Bool {
   @has_bins_of(moves)
     and moves.sum(move => move.mass) == @required
-    and (every from in 0..@supply.size { taken_from(moves, from) <= @supply[from] })
-    and (every to in 0..@demand.size { brought_to(moves, to) <= @demand[to] })
+    and (every from in 0..@supply.size { used_at(moves, each => each.from, from) <= @supply[from] })
+    and (every to in 0..@demand.size { used_at(moves, each => each.to, to) <= @demand[to] })
 }
 
 pub spec fn Problem.has_bins_of(self, moves: [IndexMove]) -> Bool {
@@ -105,12 +106,9 @@ pub spec fn is_in_listing_order(moves: [IndexMove]) -> Bool {
   }
 }
 
-pub spec fn taken_from(moves: [IndexMove], from: Int) -> Int {
-  moves.sum(move => if move.from == from { move.mass } else { 0 })
-}
-
-pub spec fn brought_to(moves: [IndexMove], to: Int) -> Int {
-  moves.sum(move => if move.to == to { move.mass } else { 0 })
+// The mass that the moves take from one source, or bring to one target. `bin_of` picks which end.
+pub spec fn used_at(moves: [IndexMove], bin_of: fn(IndexMove) -> Int, bin: Int) -> Int {
+  moves.sum(move => if bin_of(move) == bin { move.mass } else { 0 })
 }
 
 pub spec fn Problem.work(self, moves: [IndexMove]) -> Int {

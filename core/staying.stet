@@ -7,7 +7,7 @@ part exchange
 
 import ./heights { Heights }
 import ./histogram { Mass }
-import ./problem { IndexMove, Problem, score }
+import ./problem { IndexMove, Problem, score, used_at }
 import ./track { Stop }
 
 // No plan that's as cheap leaves more in place. On a track, nor does one that costs more.
