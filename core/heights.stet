@@ -7,8 +7,9 @@
 part duality
 
 import ./histogram { Mass }
-import ./problem { IndexMove, Problem, used_at }
+import ./problem { IndexMove, Problem }
 import ./track { Stop }
+import ./weights { weighted, weighted_use_is_limited }
 
 // A height for each source, and one for each target.
 pub data Heights { from: List<i128>, to: List<i128> }
@@ -96,8 +97,4 @@ fn weighted_sum(values: [i128], masses: [Mass]) -> i128 {
   var total: i128 = 0
   for bin, mass in masses { total += values[bin] * mass }
   total
-}
-
-spec fn weighted(values: [i128], masses: [Mass]) -> Int {
-  range_list(0, min(values.size, masses.size)).sum(bin => values[bin] * masses[bin])
 }

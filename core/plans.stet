@@ -1,10 +1,10 @@
 // A solution as the caller sees it, with bins in place of their indexes.
 
 import ./fraction { Fraction }
-import ./heights { discounts_are_limited }
 import ./histogram { Histogram, Mass }
 import ./problem { IndexMove, Problem, is_in_listing_order, used_at }
 import ./solver { Solution }
+import ./weights { weighted_use_is_limited }
 
 // `work` is the mass times the cost of moving one unit between the two bins.
 pub data Move<Bin> { from: Bin, to: Bin, mass: Mass, work: i128 }
@@ -124,6 +124,8 @@ proof fn listings_add_up<Bin: Owned + Copy>(
     0
   }) <= histogram.mass_at(bin)
 
+  // A weight of 1 on this bin's listings, and 0 on the others, makes a weighted total count just
+  // this bin.
   weights = histogram.bins.map(each => if identical(each, bin) { i128(1) } else { i128(0) })
-  discounts_are_limited(moves, index_of, weights, histogram.masses)
+  weighted_use_is_limited(moves, index_of, weights, histogram.masses)
 }
