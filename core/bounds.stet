@@ -88,8 +88,8 @@ fn highest_fair(problem: Problem, from: Size, target_heights: [i128]) -> i128 {
 fn target_ahead(problem: Problem) -> Size {
   // The costs between two targets aren't known, so each one's nearest source stands in for it.
   var surplus = problem.supply.map(mass => F64(mass))
-  share = F64(problem.supply.sum()) / F64(problem.demand.sum())
-  for to, mass in problem.demand { surplus[nearest_source(problem, to)] -= share * F64(mass) }
+  scale = F64(problem.supply.sum()) / F64(problem.demand.sum())
+  for to, mass in problem.demand { surplus[nearest_source(problem, to)] -= scale * F64(mass) }
 
   var gains = List.filled(problem.demand.size, 0.0)
   for from, mass in surplus {

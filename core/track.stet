@@ -137,23 +137,23 @@ pub fn Track.check_drops(
   true
 }
 
-// A move's drop is its source's height plus its target's depth, so each stop has a share in it.
-// This sums up the stops of one kind so far, as the largest share plus position, and minus
-// position.
+// A move's drop is its source's height plus its target's depth, and each of those is its stop's
+// *contribution*. This sums up the stops of one kind so far, as the largest contribution plus
+// position, and minus position.
 type Extremes { plus: i128 = i128.min_value(), minus: i128 = i128.min_value() }
 
-fn Extremes.add(edit self, share: i128, position: Int) {
-  @plus = max(@plus, share + position)
-  @minus = max(@minus, share - position)
+fn Extremes.add(edit self, contribution: i128, position: Int) {
+  @plus = max(@plus, contribution + position)
+  @minus = max(@minus, contribution - position)
 }
 
 // Whether a later stop of the other kind is fair with all of these, both directly and around the
 // back of a circle.
-fn Extremes.allows(self, share: i128, position: Int, circumference: Circumference?) -> Bool {
-  if @plus > position - share { return false }
-  if circumference is some(length) { @minus <= length - (share + position) } else { true }
+fn Extremes.allows(self, contribution: i128, position: Int, circumference: Circumference?) -> Bool {
+  if @plus > position - contribution { return false }
+  if circumference is some(length) { @minus <= length - (contribution + position) } else { true }
 }
 
-spec fn Extremes.covers(self, share: Int, position: Int) -> Bool {
-  share + position <= @plus and share - position <= @minus
+spec fn Extremes.covers(self, contribution: Int, position: Int) -> Bool {
+  contribution + position <= @plus and contribution - position <= @minus
 }
