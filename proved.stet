@@ -1,6 +1,6 @@
 // Rules of comparing by shape that aren't about a single call.
 
-import ./core/divisors { divides, factor_cancels, multiple_is_divided }
+import ./core/divisors { divides, factor_cancels }
 import ./core/shape { can_scale, in_common_units, is_exact_at }
 import ./earthmover { Fraction, Ground, Histogram, Mass, plan_by_shape }
 
@@ -11,11 +11,6 @@ pub proof fn small_totals_are_safe(from: Histogram<Int>, to: Histogram<Int>, sha
   claim can_scale(from, to, share)
 
   total = from.total * to.total * share.denominator
-  multiple_is_divided(
-    share.denominator,
-    share.numerator * from.total * to.total,
-    share.numerator * total,
-  )
 
   // The product is always exact, so the common total can't be above it.
   prove total > 0 and is_exact_at(total, from, to, share)

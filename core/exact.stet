@@ -22,8 +22,6 @@ internal fn Histogram.least_total(self) -> Mass {
 
   prove every total: Mass {
     divides(@total, divisor * total) == divides(@total / divisor, total)
-  } by {
-    factor_cancels(divisor, @total / divisor, total)
   }
 
   @total / divisor

@@ -4,7 +4,7 @@
 
 part exact, listings, rounding
 
-import ./divisors { divides, dividing_first_is_exact, factor_cancels, gcd_scales }
+import ./divisors { divides, dividing_first_is_exact, gcd_scales }
 
 pub type Mass = Int where it >= 1
 
