@@ -36,20 +36,16 @@ fn main() {
 }
 END
 
-# Prints README.md's example with this number.
-example() {
-  awk -v n="$1" '/^```$/ { on = 0 } on; /^```stet$/ { on = ++seen == n }' "$package/README.md"
+# Prints one of README.md's blocks, given its language and its number among those.
+block() {
+  awk -v fence="\`\`\`$1" -v n="$2" '/^```$/ { on = 0 } on; $0 == fence { on = ++seen == n }' \
+    "$package/README.md"
 }
 
-example 1 | release first 'candidate 2 is at 1
-candidate 1 is at 6
-5 from Oslo to Oslo costs 0
-3 from Rome to Oslo costs 21'
-
-example 2 | release second 'day 2 is at 0
-day 1 is at 1/4'
-
-[ -z "$(example 3)" ] || fail "README.md has another example, which should be released here too"
+# Each example has to print the text that's shown below it.
+block stet 1 | release first "$(block text 1)"
+block stet 2 | release second "$(block text 2)"
+[ -z "$(block stet 3)" ] || fail "README.md has another example, which should be released here too"
 
 # What a release has to prove depends on the calls that it reaches, and on its types of bin.
 release everything '3 3 3 3 3 3
