@@ -33,8 +33,14 @@ proof fn scores_add_up(tie_break: TieBreak, problem: Problem, moves: [IndexMove]
     drop == tie_break.total_score(problem, moves)
   }
 
-  if not moves.is_empty() {
-    scores_add_up(tie_break, problem, moves[..moves.size - 1], depths)
+  if moves.last() is some(last) {
+    earlier = moves[..moves.size - 1]
+    scores_add_up(tie_break, problem, earlier, depths)
+
+    // Without this, the proof can run out of time in a caller whose own claims rely on it.
+    prove tie_break.total_score(problem, moves)
+      == tie_break.total_score(problem, earlier)
+        + last.mass * tie_break.unit_score(problem, last.from, last.to)
   }
 }
 
