@@ -100,11 +100,18 @@ inline fn Scan.best_in_block(self, padded: Padded, tree: Tree, from: Size, start
     best.consider(to, target_heights[to] + padded.score(from, to), parent)
   }
 
-  // Most of the time goes here, so a block that's all in one row of a table reads it directly.
+  // Most of the time goes here, so a block with no padding in it reads the real costs directly.
   end = min(start + block_size, padded.demand.size)
   if padded.real.costs is :by_table(rows) and rows.get(from) is some(row) and end <= row.size {
     for to in start..end {
       best.consider(to, target_heights[to] + score(row[to], cost_weight), parent)
+    }
+  } else if padded.real.costs is :by_track(track)
+      and track.from.get(from) is some(position)
+      and end <= track.to.size {
+    for to in start..end {
+      cost = track.distance(position, track.to[to])
+      best.consider(to, target_heights[to] + score(cost, cost_weight), parent)
     }
   } else {
     for to in start..end {
