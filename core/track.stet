@@ -53,8 +53,8 @@ proof fn difference_of_remainders(a: Int, b: Int, lap: Circumference) {
 pub inline fn Track.distance(self, a: Int, b: Int) -> u64 {
   claim result == @exact_distance(a, b)
 
-  direct = (i128(a) - b).abs()
-  u64(if @circumference is some(length) { min(direct, length - direct) } else { direct })
+  direct = u64(i128(max(a, b)) - min(a, b))
+  if @circumference is some(length) { min(direct, u64(length) - direct) } else { direct }
 }
 
 pub spec fn Track.exact_distance(self, a: Int, b: Int) -> Int {
